@@ -1,0 +1,75 @@
+// The tempos and bar lengths along a song's timeline.
+
+import ./units { Beats, Length, Position, Tempo, end_of_timeline, one_beat }
+
+// Each of these lasts until the next one in its list.
+data Section<Setting> { from: Position, setting: Setting }
+
+// Each list is in order, and its first section is from 0.
+pub type SongMap { tempos: List<Section<Tempo>>, bar_lengths: List<Section<Length>> }
+
+pub data Bar { start: Beats, end: Beats }
+
+pub fn SongMap.new(tempo: Tempo, bar_length: Length) -> SongMap {
+  SongMap {
+    tempos: [Section { from: 0, setting: tempo }],
+    bar_lengths: [Section { from: 0, setting: bar_length }],
+  }
+}
+
+// Sets the tempo from a position until the next change. Changes can be made in any order, and one
+// replaces any other at the same position.
+pub fn SongMap.set_tempo(edit self, from: Position, tempo: Tempo) {
+  put(edit @tempos, Section { from, setting: tempo })
+}
+
+// Sets the length of the bars from a position until the next change. A bar starts there, even if
+// that cuts the one before it short.
+pub fn SongMap.set_bar_length(edit self, from: Position, length: Length) {
+  put(edit @bar_lengths, Section { from, setting: length })
+}
+
+pub fn SongMap.tempo_at(self, position: Position) -> Tempo {
+  @tempos[index_at(@tempos, position)].setting
+}
+
+// Returns the first change of tempo after a position, or else the end of the timeline.
+pub fn SongMap.next_tempo_change(self, position: Position) -> Position {
+  @tempos.get(index_at(@tempos, position) + 1)?.from else end_of_timeline
+}
+
+// Returns the bar that a position is in.
+pub fn SongMap.bar_at(self, position: Position) -> Bar {
+  index = index_at(@bar_lengths, position)
+  section = @bar_lengths[index]
+  start = position - (position - section.from) % section.setting
+  end = start + section.setting
+  Bar {
+    start,
+    end: if @bar_lengths.get(index + 1) is some(next) { min(end, next.from) } else { end },
+  }
+}
+
+// Beats are counted from the start of each bar, so a bar of 3 1/2 ends with half a beat.
+pub fn SongMap.is_on_beat(self, position: Position) -> Bool {
+  (position - @bar_at(position).start) % one_beat == 0
+}
+
+// Returns the first beat after a position.
+pub fn SongMap.next_beat(self, position: Position) -> Beats {
+  bar = @bar_at(position)
+  min(position - (position - bar.start) % one_beat + one_beat, bar.end)
+}
+
+fn index_at<Setting>(sections: [Section<Setting>], position: Position) -> Int {
+  sections.partition_point(section => section.from <= position) - 1
+}
+
+fn put<Setting: Owned>(edit sections: List<Section<Setting>>, take section: Section<Setting>) {
+  index = index_at(sections, section.from)
+  if sections[index].from == section.from {
+    sections[index] = section
+  } else {
+    sections.insert(index + 1, section)
+  }
+}
