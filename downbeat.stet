@@ -2,6 +2,7 @@
 
 pub module
 
+import ./src/pattern as patterns
 import ./src/song_map
 import ./src/units
 
@@ -13,6 +14,10 @@ pub type Tempo = units.Tempo
 
 pub type SongMap = song_map.SongMap
 pub type Bar = song_map.Bar
+
+pub type Event<Value> = patterns.Event<Value>
+pub type Pattern<Value> = patterns.Pattern<Value>
+pub type StartsTooLate = patterns.StartsTooLate
 
 // Returns count / per beats, so beats(4) is four beats and beats(1, 3) is a third of one. It's
 // exact if per is at most 16 or divides 1920, and otherwise is the nearest 1/5,765,760 of a beat.
