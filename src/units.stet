@@ -35,6 +35,14 @@ pub type BeatsPerMinute = Decimal(6)
 // The range keeps a tick's length precise, and the longest span of ticks inside a FineTime.
 pub type Tempo = BeatsPerMinute where 0.1 <= it <= 1_000_000
 
+// A Duration stops growing at 36,000 years, so a time, a lookahead and a delay must add up to less.
+const longest_time = 24h * 365 * 5000
+
+// A reading of the caller's clock, which may count from any moment.
+pub type ClockTime = Duration where -longest_time <= it <= longest_time
+
+pub type Delay = Duration where 0s <= it <= longest_time
+
 const fine_per_microsecond: i128 = 1_000_000_000_000_000_000
 
 // Clock time in units of 10^-24 seconds. A tick seldom lasts a whole number of microseconds, so

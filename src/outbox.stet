@@ -1,0 +1,89 @@
+// Pairs each start with an ending, and holds both until their output needs them.
+
+import ./pattern { Event }
+import ./stretch { Stretch }
+import ./units { Beats, Delay }
+
+// Names one placing or launching of a pattern.
+pub type PartId = distinct Int
+
+pub type Edge = start | end
+
+// An event's start and its ending have the same occurrence, which no other message has. A message
+// that's sent to its output at send_at is heard at heard_at.
+pub data Message<Value> {
+  edge: Edge,
+  occurrence: Int,
+  part: PartId,
+  output: Size,
+  value: Value,
+  send_at: Duration,
+  heard_at: Duration,
+}
+
+// An ending is kept in beats for as long as possible, so that it follows a change of tempo.
+data Note<Value> { start: Message<Value>, remaining: Beats }
+
+pub type Outbox<Value: Owned + Copy> {
+  pub readonly delays: List<Delay>,
+  next_occurrence: Int = 0,
+  sounding: List<Note<Value>> = [],
+  waiting: List<Message<Value>> = [],
+}
+
+pub fn Outbox.new(take delays: List<Delay>) -> Outbox<Value> { Outbox { delays } }
+
+// Starts an event at an offset into a stretch. Call pass once all of that stretch's have started.
+pub fn Outbox.start(edit self, part: PartId, event: Event<Value>, stretch: Stretch, offset: Beats) {
+  heard_at = stretch.heard_at(offset)
+  start = Message {
+    edge: :start,
+    occurrence: @next_occurrence,
+    part,
+    output: event.output,
+    value: event.value,
+    send_at: heard_at - @delays[event.output],
+    heard_at,
+  }
+
+  @next_occurrence += 1
+  @waiting.push(start)
+  @sounding.push(Note { start, remaining: offset + event.duration })
+}
+
+// Ends the notes that run out during a stretch, and counts the others down.
+pub fn Outbox.pass(edit self, stretch: Stretch) {
+  for note in take @sounding.take() {
+    if note.remaining < stretch.length {
+      @waiting.push(ending(note.start, stretch.heard_at(note.remaining)))
+    } else {
+      @sounding.push(Note { ..note, remaining: note.remaining - stretch.length })
+    }
+  }
+}
+
+// Ends a part's notes early.
+pub fn Outbox.cut(edit self, part: PartId, heard_at: Duration) {
+  for note in @sounding {
+    if note.start.part == part { @waiting.push(ending(note.start, heard_at)) }
+  }
+
+  @sounding.retain(note => note.start.part != part)
+}
+
+// Removes and returns the messages that are to be sent before the horizon.
+pub fn Outbox.release(edit self, horizon: Duration) -> List<Message<Value>> {
+  var due = @waiting.filter(message => message.send_at < horizon)
+  @waiting.retain(message => message.send_at >= horizon)
+
+  // Older occurrences go first, so a note ends before the next one starts at that same instant.
+  due.sort_by(message => (message.send_at, message.occurrence, message.edge is :end))
+  due
+}
+
+pub fn Outbox.is_empty(self) -> Bool { @sounding.is_empty() and @waiting.is_empty() }
+
+fn ending<Value: Owned>(take start: Message<Value>, heard_at: Duration) -> Message<Value> {
+  delay = start.heard_at - start.send_at
+  Message { ..start, edge: :end, send_at: heard_at - delay, heard_at }
+}

@@ -1,0 +1,20 @@
+// A run of ticks at one tempo, and when each of them is heard.
+
+import ./units { Beats, FineTime, Position, Tempo, first_stamped, stamp }
+
+pub data Stretch { starts: FineTime, tick_length: FineTime, length: Position }
+
+// Returns the ticks that are heard before the frontier, or just the first of them up to a limit.
+pub fn Stretch.new(starts: FineTime, tempo: Tempo, limit: Position, frontier: Duration) -> Stretch {
+  require starts < first_stamped(frontier)
+
+  tick_length = units.tick_length(tempo)
+  ticks = (first_stamped(frontier) - 1 - starts) / tick_length + 1
+  Stretch { starts, tick_length, length: Beats(Int(min(ticks, i128(Int(limit))))) }
+}
+
+pub fn Stretch.heard_at(self, offset: Beats) -> Duration { stamp(@time_at(offset)) }
+
+pub fn Stretch.ends(self) -> FineTime { @time_at(@length) }
+
+fn Stretch.time_at(self, offset: Beats) -> FineTime { @starts + @tick_length * Int(offset) }
