@@ -2,7 +2,9 @@
 
 pub module
 
+import ./src/outbox
 import ./src/pattern as patterns
+import ./src/scheduler
 import ./src/song_map
 import ./src/units
 
@@ -11,6 +13,8 @@ pub type Position = units.Position
 pub type Length = units.Length
 pub type BeatsPerMinute = units.BeatsPerMinute
 pub type Tempo = units.Tempo
+pub type ClockTime = units.ClockTime
+pub type Delay = units.Delay
 
 pub type SongMap = song_map.SongMap
 pub type Bar = song_map.Bar
@@ -18,6 +22,12 @@ pub type Bar = song_map.Bar
 pub type Event<Value> = patterns.Event<Value>
 pub type Pattern<Value> = patterns.Pattern<Value>
 pub type StartsTooLate = patterns.StartsTooLate
+
+pub type Scheduler<Value> = scheduler.Scheduler<Value>
+pub type UnknownOutput = scheduler.UnknownOutput
+pub type PartId = outbox.PartId
+pub type Message<Value> = outbox.Message<Value>
+pub type Edge = outbox.Edge
 
 // Returns count / per beats, so beats(4) is four beats and beats(1, 3) is a third of one. It's
 // exact if per is at most 16 or divides 1920, and otherwise is the nearest 1/5,765,760 of a beat.

@@ -36,7 +36,7 @@ pub type BeatsPerMinute = Decimal(6)
 pub type Tempo = BeatsPerMinute where 0.1 <= it <= 1_000_000
 
 // A Duration stops growing at 36,000 years, so a time, a lookahead and a delay must add up to less.
-const longest_time = 24h * 365 * 5000
+pub const longest_time = 24h * 365 * 5000
 
 // A reading of the caller's clock, which may count from any moment.
 pub type ClockTime = Duration where -longest_time <= it <= longest_time

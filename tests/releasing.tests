@@ -1,0 +1,74 @@
+import downbeat { Pattern, Scheduler, SongMap, UnknownOutput, beats }
+import ./helpers { heard, letters, note, plain_scheduler, starts }
+
+test "a message is released once, as it enters the window" {
+  var song = Scheduler<Text>.new(SongMap.new(120, beats(4)), [0s], lookahead: 100ms)
+  song.place(letters("ab"), at: 0)
+  expect song.release(9s).is_empty()
+  expect song.play(10s) == 10.1s
+  expect song.release(10s).is_empty()
+  expect heard(song.release(10s + 1us)) == "+a@10.1"
+  expect song.release(10.5s).is_empty()
+  expect heard(song.release(10.5s + 1us)) == "-a@10.6 +b@10.6"
+}
+
+test "outputs with different delays are sent apart, and heard together" {
+  var song = Scheduler<Text>.new(SongMap.new(60, beats(4)), [10ms, 400ms], lookahead: 100ms)
+  song.place(Pattern.new(beats(1), [note("drum", 0), note("lamp", 0, output: 1)]), at: 0)
+  song.play(0s)
+
+  early = song.release(390ms)
+  expect heard(early) == "+lamp@0.5" and early[0].send_at == 100ms
+  late = song.release(391ms)
+  expect heard(late) == "+drum@0.5" and late[0].send_at == 490ms
+}
+
+test "a late call catches up, and a clock that goes back repeats nothing" {
+  var song = plain_scheduler()
+  song.place(letters("abcd"), at: 0)
+  song.play(0s)
+  expect starts(song.release(2.5s)) == "a@0 b@1 c@2"
+  expect song.release(1s).is_empty() and song.release(2.5s).is_empty()
+  expect heard(song.release(1h)) == "-c@3 +d@3 -d@4"
+}
+
+test "a note is held across the map's changes of tempo" {
+  var map = SongMap.new(60, beats(4))
+  map.set_tempo(beats(1), 120)
+  map.set_tempo(beats(2), 30)
+  var song = Scheduler<Text>.new(map, [0s], 0s)
+  song.place(Pattern.new(beats(1), [note("pad", 0, duration: 3)]), at: 0)
+  song.play(0s)
+  expect heard(song.release(1m)) == "+pad@0 -pad@3.5"
+}
+
+test "a placed pattern repeats to fill its length" {
+  var song = plain_scheduler()
+  song.place(letters("ab"), at: beats(3), length: beats(5))
+  song.play(0s)
+  expect starts(song.release(1m)) == "a@3 b@4 a@5 b@6 a@7"
+}
+
+test "a pattern that's placed under the playhead plays what's left of it" {
+  var song = plain_scheduler()
+  song.play(0s)
+  _ = song.release(1.5s)
+  song.place(letters("abcd"), at: 0)
+  expect starts(song.release(1m)) == "c@2 d@3"
+}
+
+test "playing twice doesn't shift the music" {
+  var song = plain_scheduler()
+  song.place(letters("ab"), at: 0)
+  song.play(0s)
+  song.play(5s)
+  expect starts(song.release(1m)) == "a@0 b@1"
+}
+
+test "a pattern with an unknown output is refused whole" {
+  var song = plain_scheduler()
+  pattern = Pattern.new(beats(2), [note("a", 0), note("b", 1, output: 1)])
+  expect song.place(pattern, at: 0) fails UnknownOutput { output: 1 }
+  song.play(0s)
+  expect song.release(1m).is_empty()
+}
