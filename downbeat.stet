@@ -2,6 +2,7 @@
 
 pub module
 
+import ./src/grid
 import ./src/outbox
 import ./src/pattern as patterns
 import ./src/scheduler
@@ -25,6 +26,7 @@ pub type StartsTooLate = patterns.StartsTooLate
 
 pub type Scheduler<Value> = scheduler.Scheduler<Value>
 pub type UnknownOutput = scheduler.UnknownOutput
+pub type When = grid.When
 pub type PartId = outbox.PartId
 pub type Message<Value> = outbox.Message<Value>
 pub type Edge = outbox.Edge

@@ -62,13 +62,13 @@ pub fn Outbox.pass(edit self, stretch: Stretch) {
   }
 }
 
-// Ends a part's notes early.
-pub fn Outbox.cut(edit self, part: PartId, heard_at: Duration) {
+// Ends some parts' notes early.
+pub fn Outbox.cut(edit self, parts: Set<PartId>, heard_at: Duration) {
   for note in @sounding {
-    if note.start.part == part { @waiting.push(ending(note.start, heard_at)) }
+    if parts.has(note.start.part) { @waiting.push(ending(note.start, heard_at)) }
   }
 
-  @sounding.retain(note => note.start.part != part)
+  @sounding.retain(note => not parts.has(note.start.part))
 }
 
 // Removes and returns the messages that are to be sent before the horizon.
@@ -80,6 +80,8 @@ pub fn Outbox.release(edit self, horizon: Duration) -> List<Message<Value>> {
   due.sort_by(message => (message.send_at, message.occurrence, message.edge is :end))
   due
 }
+
+pub fn Outbox.sounding_parts(self) -> Set<PartId> { Set.of(@sounding.map(note => note.start.part)) }
 
 pub fn Outbox.is_empty(self) -> Bool { @sounding.is_empty() and @waiting.is_empty() }
 

@@ -39,7 +39,7 @@ test "a note that's cut isn't ended again, and other parts ring on" {
   outbox.start(piano, held("c", 3), seconds(0, 1), 0)
   outbox.start(organ, held("g", 3), seconds(0, 1), 0)
   outbox.pass(seconds(0, 1))
-  outbox.cut(piano, 1s)
+  outbox.cut(Set.of([piano]), 1s)
   outbox.pass(seconds(1, 5))
   expect listed(outbox.release(5s)) == ["start c 0", "start g 0", "end c 1000", "end g 3000"]
   expect outbox.is_empty()

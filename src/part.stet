@@ -2,30 +2,42 @@
 
 import ./outbox { PartId }
 import ./pattern as patterns { Occurrence, Pattern }
-import ./units { Beats, Position }
+import ./units { Beats, Length, Position }
 
-// The cursor counts from the start of the first repeat, and is negative before that.
+pub type Mode = placed(Length) | repeating | once
+
+// The cursor counts from the start of the pattern, and is negative before that.
 pub type Part<Value> {
   pub readonly id: PartId,
   pub readonly pattern: Pattern<Value>,
-  length: Beats,
+  mode: Mode,
   cursor: Beats,
 }
 
 pub fn Part.new(
   id: PartId,
   take pattern: Pattern<Value>,
-  length: Beats,
-  cursor: Beats,
+  mode: Mode,
+  cursor: Beats = 0,
 ) -> Part<Value> {
-  Part { id, pattern, length, cursor }
+  Part { id, pattern, mode, cursor }
 }
 
 // Returns what starts in the next few beats, measured from the playhead.
 pub fn Part.upcoming(self, distance: Position) -> List<Occurrence> {
-  to = min(@cursor + distance, @length)
+  to = match @mode {
+    :placed(length) => min(@cursor + distance, length)
+    :repeating => @cursor + distance
+    :once => min(@cursor + distance, @pattern.length)
+  }
+
   patterns.occurrences(@pattern, max(@cursor, 0), to)
     .map(found => Occurrence { ..found, at: found.at - @cursor })
 }
 
-pub fn Part.advance(edit self, distance: Position) { @cursor += distance }
+pub fn Part.advance(edit self, distance: Position) {
+  @cursor += distance
+  if @mode is :repeating { @cursor = @cursor % @pattern.length }
+}
+
+pub fn Part.is_finished(self) -> Bool { @mode is :once and @cursor >= @pattern.length }

@@ -4,6 +4,7 @@
 // ahead of it is still in beats. Commands only act at the playhead, so they can't contradict what
 // has been released, and every output hears them at the same point in the music.
 
+import ./grid { When }
 import ./outbox { Message, Outbox, PartId }
 import ./part { Part }
 import ./pattern { Pattern }
@@ -25,8 +26,14 @@ pub type Scheduler<Value: Owned + Copy> {
 
   parts: List<Part<Value>> = [],
   next_part_id: PartId = 0,
+  cues: List<Cue<Value>> = [],
   outbox: Outbox<Value>,
 }
+
+type Command<Value> = launch(Part<Value>) | stop(PartId) | pause
+
+// A command that's waiting for its beat or bar.
+data Cue<Value> { command: Command<Value>, when: When }
 
 pub data UnknownOutput { output: Size }
 
@@ -56,17 +63,48 @@ pub fn Scheduler.place(
 ) -> ignorable PartId fails UnknownOutput {
   id = @admit(pattern)
   filled = length else pattern.length
-  @parts.push(Part.new(id, pattern, filled, @position - at))
+  @parts.push(Part.new(id, pattern, :placed(filled), @position - at))
   id
 }
 
+// Starts a pattern from its beginning, and repeats it until it's stopped.
+pub fn Scheduler.launch(edit self, take pattern: Pattern<Value>, when: When) -> ignorable PartId
+    fails UnknownOutput {
+  id = @admit(pattern)
+  @cue(:launch(Part.new(id, pattern, :repeating)), when)
+  id
+}
+
+// Plays a pattern once, straight through, whatever loops or jumps happen meanwhile.
+pub fn Scheduler.launch_once(
+  edit self,
+  take pattern: Pattern<Value>,
+  when: When,
+) -> ignorable PartId fails UnknownOutput {
+  id = @admit(pattern)
+  @cue(:launch(Part.new(id, pattern, :once)), when)
+  id
+}
+
+// Removes a part that was placed or launched, and ends its notes. If it's still waiting to be
+// launched by then, it never plays. If it has already gone, nothing happens.
+pub fn Scheduler.stop(edit self, part: PartId, when: When) { @cue(:stop(part), when) }
+
 // Starts or resumes as soon as every output can be given its full lookahead. Returns when the
-// playhead's position will be heard, which is the time to start a backing track.
+// playhead's position will be heard, which is the time to start a backing track. It calls off a
+// pause that's still waiting.
 pub fn Scheduler.play(edit self, now: ClockTime) -> ignorable Duration {
   if not @is_playing { @rest_until(@frontier(now)) }
   @is_playing = true
+  @cues.retain(cue => cue.command is not :pause)
   @playhead_time()
 }
+
+// Halts the playhead, and ends every note. Parts and waiting commands keep their places.
+pub fn Scheduler.pause(edit self, when: When) { @cue(:pause, when) }
+
+// Whether it's paused and has released every ending, so that it's safe to stop calling release.
+pub fn Scheduler.is_idle(self) -> Bool { not @is_playing and @outbox.is_empty() }
 
 // Returns the messages that are to be sent before now + lookahead, and that no earlier call has
 // returned, in the order to send them. Keep calling it while paused, to get the last endings.
@@ -86,6 +124,34 @@ fn Scheduler.admit(edit self, pattern: Pattern<Value>) -> PartId {
   replace(edit @next_part_id, @next_part_id + 1)
 }
 
+fn Scheduler.cue(edit self, take command: Command<Value>, when: When) {
+  @cues.push(Cue { command, when })
+  @run_due_cues()
+}
+
+fn Scheduler.run_due_cues(edit self) {
+  while @cues.find_where(cue => grid.is_due(cue.when, @map, @position)) is some(index) {
+    decreases @cues.size
+
+    @run(@cues.remove(index).command)
+  }
+}
+
+fn Scheduler.run(edit self, take command: Command<Value>) {
+  match take command {
+    :launch(part) => @parts.push(part)
+    :stop(id) => {
+      @parts.retain(part => part.id != id)
+      @cues.retain(cue => not (cue.command is :launch(part) and part.id == id))
+      @outbox.cut(Set.of([id]), @playhead_time())
+    }
+    :pause => {
+      @is_playing = false
+      @outbox.cut(@outbox.sounding_parts(), @playhead_time())
+    }
+  }
+}
+
 // What's heard before this time may already be needed by some output.
 fn Scheduler.frontier(self, now: ClockTime) -> Duration { now + @lookahead + @longest_delay }
 
@@ -98,16 +164,24 @@ fn Scheduler.rest_until(edit self, time: Duration) {
 
 // Plays up to the frontier, or to the first place before it where something changes.
 fn Scheduler.play_stretch(edit self, frontier: Duration) {
-  limit = @map.next_tempo_change(@position) - @position
+  limit = @next_change() - @position
   stretch = Stretch.new(@position_heard_at, @map.tempo_at(@position), limit, frontier)
   start_events(@parts, stretch, edit @outbox)
   @outbox.pass(stretch)
 
   for edit part in @parts { part.advance(stretch.length) }
+  @parts.retain(part => not part.is_finished())
   @position += stretch.length
   @position_heard_at = stretch.ends()
 
-  if @position == end_of_timeline { @is_playing = false }
+  @run_due_cues()
+  if @position == end_of_timeline { @run(:pause) }
+}
+
+fn Scheduler.next_change(self) -> Beats {
+  var next: Beats = @map.next_tempo_change(@position)
+  for cue in @cues { next = min(next, grid.next_due(cue.when, @map, @position)) }
+  next
 }
 
 // Events start in order of time, so that they're numbered the same way wherever stretches divide.

@@ -1,0 +1,25 @@
+// The lines of the song's grid that a command can wait for.
+
+import ./song_map { SongMap }
+import ./units { Beats, Position }
+
+// Each counts from the playhead, so a beat or a bar that has begun to be released is too late, and
+// one that the playhead is exactly on isn't.
+pub type When = now | next_beat | next_bar
+
+pub fn is_due(when: When, map: SongMap, position: Position) -> Bool {
+  match when {
+    :now => true
+    :next_beat => map.is_on_beat(position)
+    :next_bar => map.bar_at(position).start == position
+  }
+}
+
+// Returns the first later position that's due.
+pub fn next_due(when: When, map: SongMap, position: Position) -> Beats {
+  match when {
+    :now => position + 1
+    :next_beat => map.next_beat(position)
+    :next_bar => map.bar_at(position).end
+  }
+}
