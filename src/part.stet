@@ -12,6 +12,7 @@ pub type Part<Value> {
   pub readonly pattern: Pattern<Value>,
   mode: Mode,
   cursor: Beats,
+  has_begun: Bool = false,
 }
 
 pub fn Part.new(
@@ -36,8 +37,21 @@ pub fn Part.upcoming(self, distance: Position) -> List<Occurrence> {
 }
 
 pub fn Part.advance(edit self, distance: Position) {
+  @has_begun = true
   @cursor += distance
   if @mode is :repeating { @cursor = @cursor % @pattern.length }
+}
+
+// Follows a jump that moves the playhead by one distance in the song, and by another in its bar.
+// Returns whether that breaks this part's flow.
+pub fn Part.follow_jump(edit self, in_song: Beats, in_bar: Beats) -> Bool {
+  cursor = match @mode {
+    :placed(_) => @cursor + in_song
+    :repeating if @has_begun => Beats(Int(@cursor + in_bar).floor_mod(Int(@pattern.length)))
+    :repeating | :once => @cursor
+  }
+
+  replace(edit @cursor, cursor) != cursor
 }
 
 pub fn Part.is_finished(self) -> Bool { @mode is :once and @cursor >= @pattern.length }

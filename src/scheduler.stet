@@ -30,7 +30,7 @@ pub type Scheduler<Value: Owned + Copy> {
   outbox: Outbox<Value>,
 }
 
-type Command<Value> = launch(Part<Value>) | stop(PartId) | pause
+type Command<Value> = launch(Part<Value>) | stop(PartId) | pause | jump(Position)
 
 // A command that's waiting for its beat or bar.
 data Cue<Value> { command: Command<Value>, when: When }
@@ -103,6 +103,10 @@ pub fn Scheduler.play(edit self, now: ClockTime) -> ignorable Duration {
 // Halts the playhead, and ends every note. Parts and waiting commands keep their places.
 pub fn Scheduler.pause(edit self, when: When) { @cue(:pause, when) }
 
+// Moves the playhead. Placed patterns go with it, and repeating ones keep their place in the bar.
+// Any part that's moved has its notes ended.
+pub fn Scheduler.jump(edit self, to: Position, when: When) { @cue(:jump(to), when) }
+
 // Whether it's paused and has released every ending, so that it's safe to stop calling release.
 pub fn Scheduler.is_idle(self) -> Bool { not @is_playing and @outbox.is_empty() }
 
@@ -149,7 +153,21 @@ fn Scheduler.run(edit self, take command: Command<Value>) {
       @is_playing = false
       @outbox.cut(@outbox.sounding_parts(), @playhead_time())
     }
+    :jump(to) => @move_playhead(to)
   }
+}
+
+fn Scheduler.move_playhead(edit self, to: Position) {
+  in_song = to - @position
+  in_bar = (to - @map.bar_at(to).start) - (@position - @map.bar_at(@position).start)
+
+  var moved = Set<PartId>()
+  for edit part in @parts {
+    if part.follow_jump(in_song, in_bar) { moved.add(part.id) }
+  }
+
+  @outbox.cut(moved, @playhead_time())
+  @position = to
 }
 
 // What's heard before this time may already be needed by some output.
