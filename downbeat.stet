@@ -27,6 +27,8 @@ pub type StartsTooLate = patterns.StartsTooLate
 pub type Scheduler<Value> = scheduler.Scheduler<Value>
 pub type UnknownOutput = scheduler.UnknownOutput
 pub type When = grid.When
+pub type Loop = grid.Loop
+pub type EmptyLoop = scheduler.EmptyLoop
 pub type PartId = outbox.PartId
 pub type Message<Value> = outbox.Message<Value>
 pub type Edge = outbox.Edge

@@ -23,3 +23,10 @@ pub fn next_due(when: When, map: SongMap, position: Position) -> Beats {
     :next_bar => map.bar_at(position).end
   }
 }
+
+// The beats from the start up to the end, which the playhead skips for the start.
+pub data Loop { start: Position, end: Position } where start < end
+
+pub fn is_ever_due(when: When, map: SongMap, region: Loop) -> Bool {
+  is_due(when, map, region.start) or next_due(when, map, region.start) < region.end
+}

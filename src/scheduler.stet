@@ -4,7 +4,7 @@
 // ahead of it is still in beats. Commands only act at the playhead, so they can't contradict what
 // has been released, and every output hears them at the same point in the music.
 
-import ./grid { When }
+import ./grid { Loop, When }
 import ./outbox { Message, Outbox, PartId }
 import ./part { Part }
 import ./pattern { Pattern }
@@ -16,6 +16,7 @@ import ./units {
 
 pub type Scheduler<Value: Owned + Copy> {
   pub readonly map: SongMap,
+  pub readonly loop_region: Loop? = none,
   lookahead: Delay,
   longest_delay: Delay,
 
@@ -41,6 +42,12 @@ pub UnknownOutput is Shown {
   fn text(self) -> Text {
     "an event is for output {@output}, which wasn't given a delay"
   }
+}
+
+pub data EmptyLoop {}
+
+pub EmptyLoop is Shown {
+  fn text(self) -> Text { "a loop has to end after it starts" }
 }
 
 // Makes a scheduler that's paused at beat 0. Output n takes delays[n] from being sent a message to
@@ -106,6 +113,15 @@ pub fn Scheduler.pause(edit self, when: When) { @cue(:pause, when) }
 // Moves the playhead. Placed patterns go with it, and repeating ones keep their place in the bar.
 // Any part that's moved has its notes ended.
 pub fn Scheduler.jump(edit self, to: Position, when: When) { @cue(:jump(to), when) }
+
+// Makes the playhead jump to the start whenever it plays up to the end. If it's already at the end
+// or past it, it carries on until you jump back.
+pub fn Scheduler.set_loop(edit self, start: Position, end: Position) fails EmptyLoop {
+  if end <= start { fail EmptyLoop {} }
+  @loop_region = Loop { start, end }
+}
+
+pub fn Scheduler.clear_loop(edit self) { @loop_region = none }
 
 // Whether it's paused and has released every ending, so that it's safe to stop calling release.
 pub fn Scheduler.is_idle(self) -> Bool { not @is_playing and @outbox.is_empty() }
@@ -192,12 +208,23 @@ fn Scheduler.play_stretch(edit self, frontier: Duration) {
   @position += stretch.length
   @position_heard_at = stretch.ends()
 
+  if @loop_region is some(region) and @position == region.end { @turn_loop(region) }
   @run_due_cues()
   if @position == end_of_timeline { @run(:pause) }
 }
 
+fn Scheduler.turn_loop(edit self, region: Loop) {
+  @move_playhead(region.start)
+
+  // A command would otherwise wait forever in a loop that has no bar line, or no beat.
+  for edit cue in @cues {
+    if not grid.is_ever_due(cue.when, @map, region) { cue.when = :now }
+  }
+}
+
 fn Scheduler.next_change(self) -> Beats {
   var next: Beats = @map.next_tempo_change(@position)
+  if @loop_region is some(region) and @position < region.end { next = min(next, region.end) }
   for cue in @cues { next = min(next, grid.next_due(cue.when, @map, @position)) }
   next
 }

@@ -1,0 +1,61 @@
+import downbeat { EmptyLoop, Pattern, Scheduler, SongMap, beats }
+import ./helpers { heard, letters, note, plain_scheduler, starts }
+
+test "one call can cover several laps, and none plays the loop's end" {
+  var song = plain_scheduler()
+  song.place(letters("abcd"), at: 0)
+  song.set_loop(beats(1), beats(3))
+  song.play(0s)
+  expect starts(song.release(6.5s)) == "a@0 b@1 c@2 b@3 c@4 b@5 c@6"
+  song.clear_loop()
+  expect starts(song.release(1m)) == "d@7"
+}
+
+test "a placed note ends where the loop turns, and a launched one rings on" {
+  var song = plain_scheduler()
+  song.place(Pattern.new(beats(8), [note("placed", 3, duration: 3)]), at: 0)
+  song.launch(Pattern.new(beats(8), [note("live", 3, duration: 3)]), :now)
+  song.set_loop(0, beats(4))
+  song.play(0s)
+  expect heard(song.release(9s)) == "+placed@3 +live@3 -placed@4 -live@6 +placed@7 -placed@8"
+}
+
+test "the next bar is the next that's played, or the turn if the loop has none" {
+  (start, expected) = each((3, "a@8"), (4, "a@7"), (5, "a@7"))
+  var song = plain_scheduler()
+  song.set_loop(beats(start), beats(7))
+  song.play(0s)
+  _ = song.release(5.5s)
+  song.launch_once(letters("a"), :next_bar)
+  expect starts(song.release(1m)) == expected
+}
+
+test "a jump to the loop's end leaves the loop" {
+  var song = plain_scheduler()
+  song.place(letters("abcde"), at: 0)
+  song.set_loop(0, beats(4))
+  song.play(0s)
+  _ = song.release(6.5s)
+  song.jump(beats(4), :next_bar)
+  expect starts(song.release(1m)) == "d@7 e@8"
+}
+
+test "an empty loop is refused, and the old one stays" {
+  var song = plain_scheduler()
+  song.set_loop(0, beats(4))
+  expect song.set_loop(beats(2), beats(each(1, 2))) fails EmptyLoop {}
+  expect song.loop_region?.end == beats(4)
+}
+
+test "thousands of laps through two awkward tempos don't drift" {
+  var map = SongMap.new(70, beats(4))
+  map.set_tempo(beats(1), 130)
+  var song = Scheduler<Text>.new(map, [0s], 0s)
+  song.place(letters("a"), at: 0)
+  song.set_loop(0, beats(2))
+  song.play(0s)
+
+  // A lap takes 6/7 + 6/13 seconds, so 9,100 of them take 12,000.
+  laps = song.release(12_001s).filter(message => message.edge is :start)
+  expect laps.size == 9101 and laps[9100].heard_at == 12_000s
+}
