@@ -11,11 +11,12 @@ import ./pattern { Pattern }
 import ./song_map { SongMap }
 import ./stretch { Stretch }
 import ./units {
-  Beats, ClockTime, Delay, FineTime, Length, Position, end_of_timeline, stamp, to_fine,
+  Beats, ClockTime, Delay, FineTime, Length, Position, Tempo, end_of_timeline, stamp, to_fine,
 }
 
 pub type Scheduler<Value: Owned + Copy> {
   pub readonly map: SongMap,
+  held_tempo: Tempo? = none,
   pub readonly loop_region: Loop? = none,
   lookahead: Delay,
   longest_delay: Delay,
@@ -31,7 +32,12 @@ pub type Scheduler<Value: Owned + Copy> {
   outbox: Outbox<Value>,
 }
 
-type Command<Value> = launch(Part<Value>) | stop(PartId) | pause | jump(Position)
+type Command<Value> =
+  | launch(Part<Value>)
+  | stop(PartId)
+  | pause
+  | jump(Position)
+  | hold_tempo(Tempo?)
 
 // A command that's waiting for its beat or bar.
 data Cue<Value> { command: Command<Value>, when: When }
@@ -123,6 +129,21 @@ pub fn Scheduler.set_loop(edit self, start: Position, end: Position) fails Empty
 
 pub fn Scheduler.clear_loop(edit self) { @loop_region = none }
 
+// Holds one tempo in place of the map's, through loops and jumps, until follow_map.
+pub fn Scheduler.set_tempo(edit self, tempo: Tempo, when: When) { @cue(:hold_tempo(tempo), when) }
+
+pub fn Scheduler.follow_map(edit self, when: When) { @cue(:hold_tempo(none), when) }
+
+// Replaces the tempos and bar lengths. The playhead keeps its position and its time, so changing
+// what's behind it shifts nothing.
+pub fn Scheduler.set_map(edit self, take map: SongMap) {
+  @map = map
+  @run_due_cues()
+}
+
+// Returns the tempo at the playhead.
+pub fn Scheduler.tempo(self) -> Tempo { @held_tempo else @map.tempo_at(@position) }
+
 // Whether it's paused and has released every ending, so that it's safe to stop calling release.
 pub fn Scheduler.is_idle(self) -> Bool { not @is_playing and @outbox.is_empty() }
 
@@ -170,6 +191,7 @@ fn Scheduler.run(edit self, take command: Command<Value>) {
       @outbox.cut(@outbox.sounding_parts(), @playhead_time())
     }
     :jump(to) => @move_playhead(to)
+    :hold_tempo(tempo) => @held_tempo = tempo
   }
 }
 
@@ -199,7 +221,7 @@ fn Scheduler.rest_until(edit self, time: Duration) {
 // Plays up to the frontier, or to the first place before it where something changes.
 fn Scheduler.play_stretch(edit self, frontier: Duration) {
   limit = @next_change() - @position
-  stretch = Stretch.new(@position_heard_at, @map.tempo_at(@position), limit, frontier)
+  stretch = Stretch.new(@position_heard_at, @tempo(), limit, frontier)
   start_events(@parts, stretch, edit @outbox)
   @outbox.pass(stretch)
 
