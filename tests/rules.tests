@@ -1,0 +1,60 @@
+// Checks the rules in NOTES.md from the caller's side, in sessions where anything can happen.
+
+import downbeat { Message }
+import random
+import ./session as sessions { Driver, Session }
+
+test "extra calls change nothing about what's released" (seed: u64) {
+  session = Session.new(seed, is_on_grid: false)
+  var sparse = Driver.new(session), busy = Driver.new(session), rng = random.new(seed)
+  for step in session.steps {
+    var released = List<Message<Int>>()
+    if step is :wait(time) and time > 0s {
+      for _ in 0..8 {
+        released += busy.song.release(busy.now + rng.below(time.micros()) * 1us)
+      }
+    }
+
+    released += busy.run(step)
+    expect released == sparse.run(step)
+  }
+}
+
+test "every start is followed by exactly one ending" (seed: u64) {
+  session = Session.new(seed, is_on_grid: false)
+  var driver = Driver.new(session), sounding = Map<Int, Message<Int>>(), started = Set<Int>()
+  for step in session.steps + [:pause(:now), :wait(1m)] {
+    for message in driver.run(step) {
+      if message.edge is :start {
+        expect not started.has(message.occurrence)
+        started.add(message.occurrence)
+        sounding[message.occurrence] = message
+      } else {
+        start = sounding.swap_remove(message.occurrence) else panic("an ending has no start")
+        expect (start.part, start.output, start.value)
+          == (message.part, message.output, message.value)
+        expect start.heard_at <= message.heard_at
+      }
+    }
+
+    if driver.song.is_idle() { expect sounding.is_empty() }
+  }
+
+  expect driver.song.is_idle()
+}
+
+test "messages come in order, in their own window, and early by their output's delay" (seed: u64) {
+  session = Session.new(seed, is_on_grid: false)
+  var driver = Driver.new(session), released_until = -1h
+  for step in session.steps {
+    for message in driver.run(step) {
+      expect released_until <= message.send_at < driver.now + session.lookahead
+      expect message.send_at + session.delays[message.output] == message.heard_at
+      released_until = message.send_at
+    }
+
+    if step is :wait(_) {
+      released_until = max(released_until, driver.now + session.lookahead)
+    }
+  }
+}
