@@ -29,6 +29,27 @@ pub type Outbox<Value: Owned + Copy> {
   next_occurrence: Int = 0,
   sounding: List<Note<Value>> = [],
   waiting: List<Message<Value>> = [],
+  pub readonly released: ProofOnly<List<Message<Value>>> = proof_only([]),
+}
+  // Each occurrence has exactly one start. It has exactly one ending too, unless it's sounding.
+  claim @next_occurrence >= 0
+  claim every occurrence: Int {
+    tally(@released, :start, occurrence) + tally(@waiting, :start, occurrence)
+      == if 0 <= occurrence < @next_occurrence { 1 } else { 0 }
+  }
+  claim every occurrence: Int {
+    tally(@released, :end, occurrence)
+        + tally(@waiting, :end, occurrence)
+        + notes_of(@sounding, occurrence)
+      == if 0 <= occurrence < @next_occurrence { 1 } else { 0 }
+  }
+
+pub spec fn tally<Value>(messages: [Message<Value>], edge: Edge, occurrence: Int) -> Int {
+  messages.count(message => message.edge == edge and message.occurrence == occurrence)
+}
+
+spec fn notes_of<Value>(notes: [Note<Value>], occurrence: Int) -> Int {
+  notes.count(note => note.start.occurrence == occurrence)
 }
 
 pub fn Outbox.new(take delays: List<Delay>) -> Outbox<Value> { Outbox { delays } }
@@ -53,7 +74,13 @@ pub fn Outbox.start(edit self, part: PartId, event: Event<Value>, stretch: Stret
 
 // Ends the notes that run out during a stretch, and counts the others down.
 pub fn Outbox.pass(edit self, stretch: Stretch) {
-  for note in take @sounding.take() {
+  spec notes = @sounding
+  for index, note in take @sounding.take() {
+    invariant every occurrence: Int {
+      tally(@waiting, :end, occurrence) + notes_of(@sounding, occurrence)
+        == tally(old @waiting, :end, occurrence) + notes_of(notes[..index], occurrence)
+    }
+
     if note.remaining < stretch.length {
       @waiting.push(ending(note.start, stretch.heard_at(note.remaining)))
     } else {
@@ -64,7 +91,15 @@ pub fn Outbox.pass(edit self, stretch: Stretch) {
 
 // Ends some parts' notes early.
 pub fn Outbox.cut(edit self, parts: Set<PartId>, heard_at: Duration) {
-  for note in @sounding {
+  claim identical(@sounding, (old @sounding).filter(note => not parts.has(note.start.part)))
+
+  for index, note in @sounding {
+    invariant every occurrence: Int {
+      tally(@waiting, :end, occurrence)
+        == tally(old @waiting, :end, occurrence)
+          + notes_of(@sounding[..index].filter(done => parts.has(done.start.part)), occurrence)
+    }
+
     if parts.has(note.start.part) { @waiting.push(ending(note.start, heard_at)) }
   }
 
@@ -73,17 +108,22 @@ pub fn Outbox.cut(edit self, parts: Set<PartId>, heard_at: Duration) {
 
 // Removes and returns the messages that are to be sent before the horizon.
 pub fn Outbox.release(edit self, horizon: Duration) -> List<Message<Value>> {
+  claim identical(@released, old @released + result)
+
   var due = @waiting.filter(message => message.send_at < horizon)
   @waiting.retain(message => message.send_at >= horizon)
 
   // Older occurrences go first, so a note ends before the next one starts at that same instant.
   due.sort_by(message => (message.send_at, message.occurrence, message.edge is :end))
+  @released = proof_only(@released + due)
   due
 }
 
 pub fn Outbox.sounding_parts(self) -> Set<PartId> { Set.of(@sounding.map(note => note.start.part)) }
 
-pub fn Outbox.is_empty(self) -> Bool { @sounding.is_empty() and @waiting.is_empty() }
+pub fn Outbox.is_silent(self) -> Bool { @sounding.is_empty() }
+
+pub fn Outbox.is_empty(self) -> Bool { @is_silent() and @waiting.is_empty() }
 
 fn ending<Value: Owned>(take start: Message<Value>, heard_at: Duration) -> Message<Value> {
   delay = start.heard_at - start.send_at

@@ -5,7 +5,7 @@
 // has been released, and every output hears them at the same point in the music.
 
 import ./grid { Loop, When }
-import ./outbox { Message, Outbox, PartId }
+import ./outbox { Message, Outbox, PartId, tally }
 import ./part { Part }
 import ./pattern { Pattern }
 import ./song_map { SongMap }
@@ -31,6 +31,8 @@ pub type Scheduler<Value: Owned + Copy> {
   cues: List<Cue<Value>> = [],
   outbox: Outbox<Value>,
 }
+  claim @is_playing or @outbox.is_silent()
+  claim every pub method except [release] { identical(@outbox.released, old @outbox.released) }
 
 type Command<Value> =
   | launch(Part<Value>)
@@ -63,6 +65,8 @@ pub fn Scheduler.new(
   take delays: List<Delay>,
   lookahead: Delay,
 ) -> Scheduler<Value> {
+  claim result.outbox.released.is_empty()
+
   Scheduler { map, lookahead, longest_delay: delays.max() else 0s, outbox: Outbox.new(delays) }
 }
 
@@ -145,11 +149,22 @@ pub fn Scheduler.set_map(edit self, take map: SongMap) {
 pub fn Scheduler.tempo(self) -> Tempo { @held_tempo else @map.tempo_at(@position) }
 
 // Whether it's paused and has released every ending, so that it's safe to stop calling release.
-pub fn Scheduler.is_idle(self) -> Bool { not @is_playing and @outbox.is_empty() }
+pub fn Scheduler.is_idle(self) -> Bool {
+  // No start or ending has been released twice, and once it's idle, no note is left hanging.
+  claim every occurrence: Int {
+    starts = tally(@outbox.released, :start, occurrence)
+    endings = tally(@outbox.released, :end, occurrence)
+    starts <= 1 and endings <= 1 and (starts == endings or not result)
+  }
+
+  not @is_playing and @outbox.is_empty()
+}
 
 // Returns the messages that are to be sent before now + lookahead, and that no earlier call has
 // returned, in the order to send them. Keep calling it while paused, to get the last endings.
 pub fn Scheduler.release(edit self, now: ClockTime) -> List<Message<Value>> {
+  claim identical(@outbox.released, old @outbox.released + result)
+
   frontier = @frontier(now)
   while @is_playing and @playhead_time() < frontier { @play_stretch(frontier) }
 
@@ -187,8 +202,8 @@ fn Scheduler.run(edit self, take command: Command<Value>) {
       @outbox.cut(Set.of([id]), @playhead_time())
     }
     :pause => {
-      @is_playing = false
       @outbox.cut(@outbox.sounding_parts(), @playhead_time())
+      @is_playing = false
     }
     :jump(to) => @move_playhead(to)
     :hold_tempo(tempo) => @held_tempo = tempo
@@ -220,6 +235,8 @@ fn Scheduler.rest_until(edit self, time: Duration) {
 
 // Plays up to the frontier, or to the first place before it where something changes.
 fn Scheduler.play_stretch(edit self, frontier: Duration) {
+  proved require @is_playing
+
   limit = @next_change() - @position
   stretch = Stretch.new(@position_heard_at, @tempo(), limit, frontier)
   start_events(@parts, stretch, edit @outbox)
