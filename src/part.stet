@@ -26,6 +26,8 @@ pub fn Part.new(
 
 // Returns what starts in the next few beats, measured from the playhead.
 pub fn Part.upcoming(self, distance: Position) -> List<Occurrence> {
+  claim every found in result { 0 <= found.at < distance }
+
   to = match @mode {
     :placed(length) => min(@cursor + distance, length)
     :repeating => @cursor + distance

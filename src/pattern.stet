@@ -6,8 +6,11 @@ import ./units { Beats, Length, Position }
 // such as a pitch or a color. An event may have no duration, or ring on past its pattern's end.
 pub data Event<Value> { at: Position, duration: Position, output: Size, value: Value }
 
-// The events are in order, and each starts inside the pattern.
 pub type Pattern<Value> { pub readonly length: Length, pub readonly events: List<Event<Value>> }
+  claim every event in @events { event.at < @length }
+  claim every later, event in @events {
+    every earlier in 0..later { @events[earlier].at <= event.at }
+  }
 
 // Such an event would belong to the next repeat, and would never play in the last.
 pub data StartsTooLate { index: Int }
@@ -19,6 +22,11 @@ pub StartsTooLate is Shown {
 // The events can be in any order. Those that start together keep the order that they're given in.
 pub fn Pattern.new(length: Length, take events: List<Event<Value>>) -> Pattern<Value>
     fails StartsTooLate {
+  claim fails == (old events).any(event => event.at >= length)
+  claim if succeeds {
+    result.length == length and is_permutation(result.events, old events)
+  }
+
   if events.find_where(event => event.at >= length) is some(index) { fail StartsTooLate { index } }
   events.sort_by(event => event.at)
   Pattern { length, events }
@@ -30,6 +38,7 @@ pub data Occurrence { at: Beats, event_index: Int }
 // Returns, in order, what starts in from..to if the pattern repeats forever.
 pub fn occurrences<Value>(pattern: Pattern<Value>, from: Beats, to: Beats) -> List<Occurrence> {
   require 0 <= from
+  claim every each in result { from <= each.at < to }
 
   var found = List<Occurrence>(), repeat_start = from - from % pattern.length
   while repeat_start < to {
@@ -45,5 +54,8 @@ pub fn occurrences<Value>(pattern: Pattern<Value>, from: Beats, to: Beats) -> Li
 }
 
 fn Pattern.count_before(self, position: Beats) -> Int {
+  claim 0 <= result <= @events.size
+  claim every index, event in @events { (index < result) == (event.at < position) }
+
   @events.partition_point(event => event.at < position)
 }

@@ -5,13 +5,14 @@
 // has been released, and every output hears them at the same point in the music.
 
 import ./grid { Loop, When }
-import ./outbox { Message, Outbox, PartId, tally }
+import ./outbox { Message, Outbox, PartId, is_compensated, tally }
 import ./part { Part }
 import ./pattern { Pattern }
 import ./song_map { SongMap }
 import ./stretch { Stretch }
 import ./units {
-  Beats, ClockTime, Delay, FineTime, Length, Position, Tempo, end_of_timeline, stamp, to_fine,
+  Beats, ClockTime, Delay, FineTime, Length, Position, Tempo, end_of_timeline, nearest_microsecond,
+  stamp, to_fine,
 }
 
 pub type Scheduler<Value: Owned + Copy> {
@@ -19,7 +20,6 @@ pub type Scheduler<Value: Owned + Copy> {
   held_tempo: Tempo? = none,
   pub readonly loop_region: Loop? = none,
   lookahead: Delay,
-  longest_delay: Delay,
 
   // The playhead. It leads what's being heard by the lookahead plus the longest delay.
   pub readonly position: Position = 0,
@@ -32,7 +32,13 @@ pub type Scheduler<Value: Owned + Copy> {
   outbox: Outbox<Value>,
 }
   claim @is_playing or @outbox.is_silent()
-  claim every pub method except [release] { identical(@outbox.released, old @outbox.released) }
+
+  // Commands act at the playhead, which is beyond all that has been released to any output.
+  claim @outbox.is_open(nearest_microsecond(@position_heard_at))
+  claim every pub method except [release] {
+    identical(@outbox.released, old @outbox.released)
+      and @outbox.released_until == old @outbox.released_until
+  }
 
 type Command<Value> =
   | launch(Part<Value>)
@@ -66,8 +72,9 @@ pub fn Scheduler.new(
   lookahead: Delay,
 ) -> Scheduler<Value> {
   claim result.outbox.released.is_empty()
+  claim result.lookahead == lookahead and result.outbox.delays == old delays
 
-  Scheduler { map, lookahead, longest_delay: delays.max() else 0s, outbox: Outbox.new(delays) }
+  Scheduler { map, lookahead, outbox: Outbox.new(delays) }
 }
 
 // Puts a pattern on the song's timeline, where it plays whenever the playhead passes over it. With
@@ -165,6 +172,14 @@ pub fn Scheduler.is_idle(self) -> Bool {
 pub fn Scheduler.release(edit self, now: ClockTime) -> List<Message<Value>> {
   claim identical(@outbox.released, old @outbox.released + result)
 
+  // No message is too early, or belongs to an earlier call's window, whatever has been done since.
+  claim @outbox.released_until == max(old @outbox.released_until, now + @lookahead)
+  claim every message in result {
+    old @outbox.released_until <= message.send_at < now + @lookahead
+  }
+
+  claim every message in result { is_compensated(message, @outbox.delays) }
+
   frontier = @frontier(now)
   while @is_playing and @playhead_time() < frontier { @play_stretch(frontier) }
 
@@ -224,7 +239,7 @@ fn Scheduler.move_playhead(edit self, to: Position) {
 }
 
 // What's heard before this time may already be needed by some output.
-fn Scheduler.frontier(self, now: ClockTime) -> Duration { now + @lookahead + @longest_delay }
+fn Scheduler.frontier(self, now: ClockTime) -> Duration { now + @lookahead + @outbox.longest_delay }
 
 fn Scheduler.playhead_time(self) -> Duration { stamp(@position_heard_at) }
 
@@ -274,6 +289,8 @@ fn start_events<Value: Owned + Copy>(
   stretch: Stretch,
   edit outbox: Outbox<Value>,
 ) {
+  proved require outbox.is_open(nearest_microsecond(stretch.starts))
+
   var starts = List<(Beats, Int, Int)>()
   for part_index, part in parts {
     for found in part.upcoming(stretch.length) {

@@ -43,7 +43,7 @@ pub type ClockTime = Duration where -longest_time <= it <= longest_time
 
 pub type Delay = Duration where 0s <= it <= longest_time
 
-const fine_per_microsecond: i128 = 1_000_000_000_000_000_000
+const fine_per_microsecond = 1_000_000_000_000_000_000
 
 // Clock time in units of 10^-24 seconds. A tick seldom lasts a whole number of microseconds, so
 // times are added up in these, and only rounded when they're stamped on a message.
@@ -53,12 +53,21 @@ pub fn to_fine(time: Duration) -> FineTime { i128(time.micros()) * fine_per_micr
 
 // Rounds to the nearest microsecond.
 pub fn stamp(time: FineTime) -> Duration {
-  Int((time + fine_per_microsecond / 2).floor_div(fine_per_microsecond)) * 1us
+  claim result.micros() == nearest_microsecond(time)
+
+  micros = Int((time + fine_per_microsecond / 2).floor_div(fine_per_microsecond))
+  Duration.checked_from_micros(micros) else panic("the playhead stays near a clock time")
+}
+
+pub spec fn nearest_microsecond(time: Int) -> Int {
+  (time + fine_per_microsecond / 2).floor_div(fine_per_microsecond)
 }
 
 // Returns the first time whose stamp is at least the given one.
 pub fn first_stamped(time: Duration) -> FineTime { to_fine(time) - fine_per_microsecond / 2 }
 
 pub fn tick_length(tempo: Tempo) -> FineTime {
+  claim result > 0
+
   to_fine(1m) * 1_000_000 / (i128(tempo.units) * ticks_per_beat)
 }
