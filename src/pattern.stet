@@ -35,15 +35,38 @@ pub fn Pattern.new(length: Length, take events: List<Event<Value>>) -> Pattern<V
 // One time that an event comes round, measured from the start of the first repeat.
 pub data Occurrence { at: Beats, event_index: Int }
 
+spec fn Pattern.has(self, occurrence: Occurrence) -> Bool {
+  0 <= occurrence.event_index < @events.size
+    and occurrence.at % @length == @events[occurrence.event_index].at
+}
+
 // Returns, in order, what starts in from..to if the pattern repeats forever.
 pub fn occurrences<Value>(pattern: Pattern<Value>, from: Beats, to: Beats) -> List<Occurrence> {
   require 0 <= from
   claim every each in result { from <= each.at < to }
+  claim every each: Occurrence {
+    result.count_of(each) == if from <= each.at < to and pattern.has(each) { 1 } else { 0 }
+  }
 
   var found = List<Occurrence>(), repeat_start = from - from % pattern.length
   while repeat_start < to {
+    invariant repeat_start >= 0 and repeat_start % pattern.length == 0
+    invariant every each: Occurrence {
+      is_passed = each.at < repeat_start
+      found.count_of(each)
+        == if from <= each.at < to and pattern.has(each) and is_passed { 1 } else { 0 }
+    }
+
+    proof offsets_in_repeat(repeat_start, pattern.length)
     first = pattern.count_before(from - repeat_start)
     for event_index in first..pattern.count_before(to - repeat_start) {
+      invariant every each: Occurrence {
+        is_passed = each.at < repeat_start
+          or (each.at < repeat_start + pattern.length and each.event_index < event_index)
+        found.count_of(each)
+          == if from <= each.at < to and pattern.has(each) and is_passed { 1 } else { 0 }
+      }
+
       found.push(Occurrence { at: repeat_start + pattern.events[event_index].at, event_index })
     }
 
@@ -58,4 +81,13 @@ fn Pattern.count_before(self, position: Beats) -> Int {
   claim every index, event in @events { (index < result) == (event.at < position) }
 
   @events.partition_point(event => event.at < position)
+}
+
+proof fn offsets_in_repeat(start: Beats, length: Length) {
+  require start >= 0 and start % length == 0
+  claim every at: Beats {
+    if start <= at < start + length { at % length == at - start }
+  }
+
+  claim (start + length) % length == 0
 }
