@@ -17,6 +17,11 @@ pub fn is_due(when: When, map: SongMap, position: Position) -> Bool {
 
 // Returns the first later position that's due.
 pub fn next_due(when: When, map: SongMap, position: Position) -> Beats {
+  claim result > position
+  claim every at: Position {
+    if position < at <= result { is_due(when, map, at) == (at == result) }
+  }
+
   match when {
     :now => position + 1
     :next_beat => map.next_beat(position)

@@ -5,8 +5,14 @@ import ./units { Beats, Length, Position, Tempo, end_of_timeline, one_beat }
 // Each of these lasts until the next one in its list.
 data Section<Setting> { from: Position, setting: Setting }
 
-// Each list is in order, and its first section is from 0.
 pub type SongMap { tempos: List<Section<Tempo>>, bar_lengths: List<Section<Length>> }
+  claim covers_timeline(@tempos) and covers_timeline(@bar_lengths)
+
+spec fn covers_timeline<Setting>(sections: [Section<Setting>]) -> Bool {
+  sections.size > 0 and sections[0].from == 0 and every later, section in sections {
+    every earlier in 0..later { sections[earlier].from < section.from }
+  }
+}
 
 pub data Bar { start: Beats, end: Beats }
 
@@ -35,11 +41,18 @@ pub fn SongMap.tempo_at(self, position: Position) -> Tempo {
 
 // Returns the first change of tempo after a position, or else the end of the timeline.
 pub fn SongMap.next_tempo_change(self, position: Position) -> Position {
+  claim result > position or position == end_of_timeline
+  claim every at: Position {
+    if position <= at < result { @tempo_at(at) == @tempo_at(position) }
+  }
+
   @tempos.get(index_at(@tempos, position) + 1)?.from else end_of_timeline
 }
 
 // Returns the bar that a position is in.
 pub fn SongMap.bar_at(self, position: Position) -> Bar {
+  claim 0 <= result.start <= position < result.end
+
   index = index_at(@bar_lengths, position)
   section = @bar_lengths[index]
   start = position - (position - section.from) % section.setting
@@ -62,10 +75,17 @@ pub fn SongMap.next_beat(self, position: Position) -> Beats {
 }
 
 fn index_at<Setting>(sections: [Section<Setting>], position: Position) -> Int {
+  proved require covers_timeline(sections)
+  claim 0 <= result < sections.size
+  claim every index, section in sections { (index <= result) == (section.from <= position) }
+
   sections.partition_point(section => section.from <= position) - 1
 }
 
 fn put<Setting: Owned>(edit sections: List<Section<Setting>>, take section: Section<Setting>) {
+  proved require covers_timeline(sections)
+  claim covers_timeline(sections)
+
   index = index_at(sections, section.from)
   if sections[index].from == section.from {
     sections[index] = section
