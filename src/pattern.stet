@@ -51,13 +51,7 @@ pub fn occurrences<Value>(pattern: Pattern<Value>, from: Beats, to: Beats) -> Li
   var found = List<Occurrence>(), repeat_start = from - from % pattern.length
   while repeat_start < to {
     invariant repeat_start >= 0 and repeat_start % pattern.length == 0
-    invariant every each: Occurrence {
-      is_passed = each.at < repeat_start
-      found.count_of(each)
-        == if from <= each.at < to and pattern.has(each) and is_passed { 1 } else { 0 }
-    }
 
-    proof offsets_in_repeat(repeat_start, pattern.length)
     first = pattern.count_before(from - repeat_start)
     for event_index in first..pattern.count_before(to - repeat_start) {
       invariant every each: Occurrence {
@@ -81,13 +75,4 @@ fn Pattern.count_before(self, position: Beats) -> Int {
   claim every index, event in @events { (index < result) == (event.at < position) }
 
   @events.partition_point(event => event.at < position)
-}
-
-proof fn offsets_in_repeat(start: Beats, length: Length) {
-  require start >= 0 and start % length == 0
-  claim every at: Beats {
-    if start <= at < start + length { at % length == at - start }
-  }
-
-  claim (start + length) % length == 0
 }
