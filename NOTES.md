@@ -20,3 +20,19 @@
 5. Events on the same beat are heard together, whatever their outputs' delays.
 6. Times don't drift, however long it plays and however often it loops or changes tempo.
 7. What I ask for at the next beat or bar happens on that beat or bar.
+
+## Other rules
+- A note that runs past the end of its pattern, or of the length that it was placed with, rings on.
+- A loop's turn is a jump. It ends the notes of placed patterns, and of a repeating pattern only if
+  that has to move to keep its place in the bar.
+- Landing or resuming in the middle of a note doesn't start it.
+- Messages with one `send_at` come oldest occurrence first. So on one output, a note that ends as
+  another starts is ended first, and an event with no duration starts and then ends.
+- Commands that wait for the same line run in the order that they were given. After a jump, the rest
+  are judged by where it landed. The same goes for a loop's turn.
+- In a loop that has no bar line, or no beat, a command that waits for one runs at the turn.
+- While paused, a command runs at once if the playhead is on its line, and otherwise waits for play.
+- A pause still delivers what a slower output has already had, so all outputs stop on the same beat.
+- A clock that goes back releases nothing until it has caught up.
+- The outputs, their delays and the lookahead are fixed when the scheduler is made.
+- The song pauses at the end of the timeline.

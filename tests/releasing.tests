@@ -1,4 +1,4 @@
-import downbeat { Pattern, Scheduler, SongMap, UnknownOutput, beats }
+import downbeat { EmptyLoop, Pattern, Scheduler, SongMap, StartsTooLate, UnknownOutput, beats }
 import ./helpers { heard, letters, note, plain_scheduler, starts }
 
 test "a message is released once, as it enters the window" {
@@ -71,4 +71,10 @@ test "a pattern with an unknown output is refused whole" {
   expect song.place(pattern, at: 0) fails UnknownOutput { output: 1 }
   song.play(0s)
   expect song.release(1m).is_empty()
+}
+
+test "failures say what was wrong" {
+  expect "{UnknownOutput { output: 3 }}" == "an event is for output 3, which wasn't given a delay"
+  expect "{StartsTooLate { index: 2 }}" == "event 2 doesn't start before its pattern's end"
+  expect "{EmptyLoop {}}" == "a loop has to end after it starts"
 }
