@@ -31,6 +31,9 @@ pub type Scheduler<Value: Owned + Copy> {
   cues: List<Cue<Value>> = [],
   outbox: Outbox<Value>,
 }
+  claim every pub method {
+    @lookahead == old @lookahead and @outbox.delays == old @outbox.delays
+  }
   claim @is_playing or @outbox.is_silent()
 
   // Commands act at the playhead, which is beyond all that has been released to any output.
