@@ -63,3 +63,18 @@ test "the end of the timeline pauses the song, and ends its notes" {
   expect heard(song.release(1m)) == "+last@0 -last@1"
   expect song.is_idle()
 }
+
+test "hundreds of jumps don't drift" {
+  var song = plain_scheduler()
+  song.set_tempo(70, :now)
+  song.place(letters("a"), at: 0)
+  song.play(0s)
+
+  // A beat takes 6/7 of a second, and each call comes in the middle of one.
+  for beat in 0..700 {
+    _ = song.release(6s * (2 * beat + 1) / 14)
+    song.jump(0, :next_beat)
+  }
+
+  expect starts(song.release(601s)) == "a@600"
+}

@@ -65,6 +65,21 @@ test "playing twice doesn't shift the music" {
   expect starts(song.release(1m)) == "a@0 b@1"
 }
 
+test "while playing, play returns when the playhead will be heard, however late it's called" {
+  var song = Scheduler<Text>.new(SongMap.new(60, beats(4)), [400ms], lookahead: 100ms)
+  expect song.play(0s) == 0.5s
+  _ = song.release(2s)
+  expect song.play(each(1s, 2s, 30s)) == 2.5s
+}
+
+test "play doesn't resume in time that has been released, even if the clock has gone back" {
+  var song = plain_scheduler()
+  song.place(letters("a"), at: 0)
+  _ = song.release(10s)
+  expect song.play(3s) == 10s
+  expect starts(song.release(1m)) == "a@10"
+}
+
 test "a pattern with an unknown output is refused whole" {
   var song = plain_scheduler()
   pattern = Pattern.new(beats(2), [note("a", 0), note("b", 1, output: 1)])

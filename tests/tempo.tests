@@ -57,3 +57,49 @@ test "the most extreme tempos and clocks don't overflow" {
   song.play(-ages)
   expect song.release(ages).size == 2 * notes
 }
+
+test "a new map leaves a held tempo in place, until the map is followed again" {
+  var song = plain_scheduler()
+  song.place(letters("abcd"), at: 0)
+  song.set_tempo(120, :now)
+  song.set_map(SongMap.new(30, beats(4)))
+  song.play(0s)
+  expect starts(song.release(0.75s)) == "a@0 b@0.5"
+  song.follow_map(:next_beat)
+  expect starts(song.release(1m)) == "c@1 d@3"
+}
+
+test "a new map leaves the loop in place" {
+  var song = plain_scheduler()
+  song.place(letters("abcd"), at: 0)
+  song.set_loop(0, beats(2))
+  song.set_map(SongMap.new(120, beats(3)))
+  song.play(0s)
+  expect starts(song.release(2s)) == "a@0 b@0.5 a@1 b@1.5"
+}
+
+test "a waiting command follows a new map's bars, even to a line that's under the playhead" {
+  (bar_length, expected) = each((3, "a@0"), (5, "a@2"))
+  var song = plain_scheduler()
+  song.jump(beats(3), :now)
+  song.launch_once(letters("a"), :next_bar)
+  song.set_map(SongMap.new(60, beats(bar_length)))
+  song.play(0s)
+  expect starts(song.release(1m)) == expected
+}
+
+test "every decimal place of a tempo counts, whether it's held or in the map" {
+  var map = SongMap.new(60, beats(4)), song = plain_scheduler()
+  map.set_tempo(0, 133.333333)
+  match each(0..3) {
+    0 => song.set_tempo(133.333333, :now)
+    1 => song.set_map(map)
+    else => song = Scheduler.new(SongMap.new(133.333333, beats(4)), [0s], 0s)
+  }
+
+  // This many beats take a million minutes.
+  song.place(letters("a"), at: beats(133_333_333))
+  song.play(0s)
+  expect song.tempo() == 133.333333
+  expect song.release(1_000_001m)[0].heard_at == 1_000_000m
+}
