@@ -1,60 +1,64 @@
-// Compares the scheduler with a plain step sequencer, which walks the song half a beat at a time.
+// Compares the scheduler with a plain step sequencer. That plays what's under its playhead, and
+// then steps to the next tick at which anything could happen.
 
-import downbeat { When }
-import ./session as sessions { Driver, Note, Riff, Session, Step }
-
-// When it's heard, its part, its output, its label, and whether it's a start.
-type Sound = (Duration, Int, Int, Int, Bool)
+import downbeat { Beats, BeatsPerMinute, Event, Message, PartId, When, beats }
+import ./session as sessions { Chart, Driver, Riff, Session, Step }
 
 test "each call releases just what a step sequencer would" (seed: u64) {
-  session = Session.new(seed, is_on_grid: true)
-  var driver = Driver.new(session), model = Model { session }
+  session = Session.new(seed, is_on_grid: each(true, false))
+  var driver = Driver.new(session), model = Model { session, chart: session.chart }
   for step in session.steps {
-    sounds: List<Sound> = driver.run(step).map(message => {
-      (
-        message.heard_at,
-        Int(message.part),
-        Int(message.output),
-        message.value,
-        message.edge is :start,
-      )
-    })
-
-    expect sounds.sorted() == model.run(step).sorted()
+    expect driver.run(step) == model.run(step)
+    expect driver.resumed_at == model.resumed_at
+    expect driver.song.position == model.position
+    expect driver.song.tempo() == model.tempo()
     expect driver.song.is_playing == model.is_playing
+    expect driver.song.is_idle() == (not model.is_playing and model.unsent.is_empty())
   }
 }
 
-type Kind = placed(Int, Int) | repeating | once
-data Track { id: Int, riff: Riff, kind: Kind, steps_played: Int = 0, steps_skipped: Int = 0 }
-data Held { track: Int, note: Note, steps_left: Int }
+type Kind = placed(Beats, Beats) | repeating | once
+data Track { id: Int, riff: Riff, kind: Kind, played: Beats = 0, skipped: Beats = 0 }
+data Held { start: Message<Int>, left: Beats }
 data Request { step: Step, when: When, track: Int }
 
 data Model {
   session: Session,
+  chart: Chart,
   now: Duration = 0s,
   is_playing: Bool = false,
+  resumed_at: Duration? = none,
 
-  // The next step to be played. Between steps, the playhead has yet to arrive there.
-  position: Int = 0,
-  heard_at: Duration = -1h,
-  is_between_steps: Bool = false,
+  // The next tick to be played, and when that will be heard.
+  position: Beats = 0,
+  clock: i128 = to_clock(-1h),
 
-  region: (Int, Int)? = none,
-  tempo: Int? = none,
+  region: (Beats, Beats)? = none,
+  held_tempo: BeatsPerMinute? = none,
   track_count: Int = 0,
   tracks: List<Track> = [],
   requests: List<Request> = [],
+  start_count: Int = 0,
   held: List<Held> = [],
-  unsent: List<Sound> = [],
+  unsent: List<Message<Int>> = [],
 }
 
-fn Model.run(edit self, step: Step) -> List<Sound> {
+const clock_per_microsecond = 1_000_000_000_000_000
+
+fn to_clock(time: Duration) -> i128 { i128(time.micros()) * clock_per_microsecond }
+
+// The nearest microsecond, or the earlier of two that are as near.
+fn to_time(clock: i128) -> Duration {
+  Int((clock + clock_per_microsecond / 2 - 1).floor_div(clock_per_microsecond)) * 1us
+}
+
+fn Model.run(edit self, step: Step) -> List<Message<Int>> {
   match step {
     :wait(time) => return @wait(time)
     :play => {
-      if not @is_playing { @heard_at = max(@heard_at, @frontier()) }
+      if not @is_playing { @rest() }
       @is_playing = true
+      @resumed_at = to_time(@clock)
       @requests.retain(request => request.step is not :pause(_))
     }
     :place(_, _, _) => @ask(step, :now, replace(edit @track_count, @track_count + 1))
@@ -64,7 +68,10 @@ fn Model.run(edit self, step: Step) -> List<Sound> {
     :pause(when) | :jump(_, when) | :set_tempo(_, when) | :follow_map(when) => @ask(step, when, 0)
     :set_loop(start, end) => @region = (start, end)
     :clear_loop => @region = none
-    :set_map(_) => panic("a new map would begin between steps")
+    :set_map(chart) => {
+      @chart = chart
+      @grant_requests()
+    }
   }
 
   []
@@ -72,54 +79,103 @@ fn Model.run(edit self, step: Step) -> List<Sound> {
 
 fn Model.frontier(self) -> Duration { @now + @session.lookahead + (@session.delays.max() else 0s) }
 
-fn Model.wait(edit self, time: Duration) -> List<Sound> {
-  @now += time
-  while @is_playing and @heard_at < @frontier() {
-    if @is_between_steps { @arrive() } else { @play_step() }
-    @is_between_steps = not @is_between_steps
-  }
-
-  @heard_at = max(@heard_at, @frontier())
-  var due = List<Sound>()
-  for sound in @unsent.take() {
-    is_due = sound.0 - @session.delays[sound.2] < @now + @session.lookahead
-    if is_due { due.push(sound) } else { @unsent.push(sound) }
-  }
-
-  due
+fn Model.rest(edit self) {
+  if to_time(@clock) < @frontier() { @clock = to_clock(@frontier()) }
 }
 
-fn Model.play_step(edit self) {
-  for edit track in @tracks {
-    at = match track.kind {
-      :placed(from, length) if from <= @position < from + length =>
-        (@position - from) % track.riff.length
-      :placed(_, _) => continue
-      :repeating => (track.steps_played + track.steps_skipped).floor_mod(track.riff.length)
-      :once => track.steps_played
-    }
+fn Model.wait(edit self, time: Duration) -> List<Message<Int>> {
+  @now += time
+  while @is_playing and to_time(@clock) < @frontier() {
+    @play_tick()
+    @move_on(@step_size())
+    @arrive()
+  }
 
-    track.steps_played += 1
-    for note in track.riff.notes {
-      if note.at == at {
-        @unsent.push((@heard_at, track.id, note.output, note.label, true))
-        @held.push(Held { track: track.id, note, steps_left: note.duration })
-      }
+  @rest()
+  var due = List<Message<Int>>()
+  for message in @unsent.take() {
+    is_due = message.send_at < @now + @session.lookahead
+    if is_due { due.push(message) } else { @unsent.push(message) }
+  }
+
+  // The sort is stable, and a start was made before its ending.
+  due.sorted_by(message => (message.send_at, message.occurrence))
+}
+
+fn Model.play_tick(edit self) {
+  for track in copy @tracks {
+    for event in track.riff.events {
+      if @distance_to(track, event, at_least: 0) == 0 { @start_note(track, event) }
     }
   }
 
-  @end_notes(held => held.steps_left == 0)
-  for edit held in @held { held.steps_left -= 1 }
-  @heard_at += 30s / (@tempo else setting_at(@session.chart.tempos, @position))
-  @position += 1
+  @end_notes(held => held.left == 0)
+}
+
+// Returns how far it is to where an event next comes round, unless it never does.
+fn Model.distance_to(self, track: Track, event: Event<Int>, at_least: Beats) -> Beats? {
+  (here, end): (Beats, Beats?) = match track.kind {
+    :placed(from, length) => (@position - from, length)
+    :repeating => (Beats(Int(track.played + track.skipped).floor_mod(Int(track.riff.length))), none)
+    :once => (track.played, track.riff.length)
+  }
+
+  var at: Beats = event.at
+  while at < here + at_least {
+    at += track.riff.length
+    if end is some(limit) and at >= limit { break }
+  }
+
+  if end is some(limit) and at >= limit { none } else { at - here }
+}
+
+fn Model.step_size(self) -> Beats {
+  var distances = @held.map(held => held.left) + @chart.tempos.map(change => change.0 - @position)
+  for track in @tracks {
+    distances += track.riff.events.filter_map(event => @distance_to(track, event, at_least: 1))
+  }
+
+  if @region is some((_, end)) { distances.push(end - @position) }
+  if not @requests.is_empty() { distances.push(@beat_after(@position) - @position) }
+
+  // It stops early at the first tick that no output needs yet.
+  var needed = Beats(0), size = beats(1)
+  for distance in distances {
+    if 0 < distance < size { size = distance }
+  }
+
+  if to_time(@clock_after(size)) < @frontier() { return size }
+  while size - needed > 1 {
+    middle = (needed + size) / 2
+    if to_time(@clock_after(middle)) < @frontier() { needed = middle } else { size = middle }
+  }
+
+  size
+}
+
+fn Model.clock_after(self, distance: Beats) -> i128 {
+  @clock + to_clock(1m) * 1_000_000 * Int(distance) / (@tempo().units * Int(beats(1)))
+}
+
+fn Model.tempo(self) -> BeatsPerMinute { @held_tempo else setting_at(@chart.tempos, @position) }
+
+fn Model.move_on(edit self, distance: Beats) {
+  @clock = @clock_after(distance)
+  @position += distance
+  for edit track in @tracks { track.played += distance }
+  for edit held in @held { held.left -= distance }
 }
 
 fn Model.arrive(edit self) {
   if @region is some((start, end)) and @position == end {
     @jump(start)
+
+    var points = [start] + List<Beats>()
+    while points.last() is some(last) and @beat_after(last) < end { points.push(@beat_after(last)) }
     for index in 0..@requests.size {
-      lines = List.filled_by(end - start, offset => @is_on(@requests[index].when, start + offset))
-      if not lines.has(true) { @requests[index].when = :now }
+      if not points.any(point => @is_on(@requests[index].when, point)) {
+        @requests[index].when = :now
+      }
     }
   }
 
@@ -128,14 +184,15 @@ fn Model.arrive(edit self) {
 
 fn Model.ask(edit self, step: Step, when: When, track: Int) {
   @requests.push(Request { step, when, track })
-  if not @is_between_steps { @grant_requests() }
+  @grant_requests()
 }
 
 fn Model.grant_requests(edit self) {
   while @requests.find_where(request => @is_on(request.when, @position)) is some(index) {
     Request { step, track: id, .. } = @requests.remove(index)
     match step {
-      :place(riff, at, length) => @tracks.push(Track { id, riff, kind: :placed(at, length) })
+      :place(riff, at, length) =>
+        @tracks.push(Track { id, riff, kind: :placed(at, length else riff.length) })
       :launch(riff, _) => @tracks.push(Track { id, riff, kind: :repeating })
       :launch_once(riff, _) => @tracks.push(Track { id, riff, kind: :once })
       :stop(_, _) => {
@@ -143,64 +200,93 @@ fn Model.grant_requests(edit self) {
         @requests.retain(
           other => other.track != id or other.step is not :launch(_, _) | :launch_once(_, _)
         )
-        @end_notes(held => held.track == id)
+        @end_notes(held => held.start.part == PartId(id))
       }
       :pause(_) => {
         @is_playing = false
         @end_notes(_ => true)
       }
       :jump(to, _) => @jump(to)
-      :set_tempo(tempo, _) => @tempo = tempo
-      :follow_map(_) => @tempo = none
+      :set_tempo(tempo, _) => @held_tempo = tempo
+      :follow_map(_) => @held_tempo = none
       else => panic("that step never waits")
     }
   }
 }
 
-fn Model.jump(edit self, to: Int) {
+fn Model.jump(edit self, to: Beats) {
   skipped = @place_in_bar(to) - @place_in_bar(@position)
-  var broken = List<Int>()
+  var broken = List<PartId>()
   for edit track in @tracks {
-    if track.kind is :placed(_, _) and to != @position { broken.push(track.id) }
-    if track.kind is :repeating and track.steps_played > 0 and skipped % track.riff.length != 0 {
-      track.steps_skipped += skipped
-      broken.push(track.id)
+    if track.kind is :placed(_, _) and to != @position { broken.push(PartId(track.id)) }
+    if track.kind is :repeating and track.played > 0 and skipped % track.riff.length != 0 {
+      track.skipped += skipped
+      broken.push(PartId(track.id))
     }
   }
 
-  @end_notes(held => broken.has(held.track))
+  @end_notes(held => broken.has(held.start.part))
   @position = to
 }
 
+fn Model.start_note(edit self, track: Track, event: Event<Int>) {
+  heard_at = to_time(@clock)
+  start = Message {
+    edge: :start,
+    occurrence: replace(edit @start_count, @start_count + 1),
+    part: PartId(track.id),
+    output: event.output,
+    value: event.value,
+    send_at: heard_at - @session.delays[event.output],
+    heard_at,
+  }
+
+  @unsent.push(start)
+  @held.push(Held { start, left: event.duration })
+}
+
 fn Model.end_notes(edit self, should_end: fn(Held) -> Bool) {
+  heard_at = to_time(@clock)
   for held in @held.filter(should_end) {
-    @unsent.push((@heard_at, held.track, held.note.output, held.note.label, false))
+    send_at = heard_at - @session.delays[held.start.output]
+    @unsent.push(Message { ..held.start, edge: :end, send_at, heard_at })
   }
 
   @held.retain(held => not should_end(held))
 }
 
-fn Model.is_on(self, when: When, position: Int) -> Bool {
+fn Model.is_on(self, when: When, position: Beats) -> Bool {
   match when {
     :now => true
-    :next_beat => @place_in_bar(position) % 2 == 0
+    :next_beat => @place_in_bar(position) % beats(1) == 0
     :next_bar => @place_in_bar(position) == 0
   }
 }
 
-// Counts from the top of the song, as a player would.
-fn Model.place_in_bar(self, position: Int) -> Int {
-  changes = @session.chart.bar_lengths
-  var count = 0
-  for at in 1..=position {
-    count += 1
-    if count == setting_at(changes, at) or changes.any(change => change.0 == at) { count = 0 }
-  }
+fn Model.place_in_bar(self, position: Beats) -> Beats { position - @bar_around(position).0 }
 
-  count
+fn Model.beat_after(self, position: Beats) -> Beats {
+  (start, end) = @bar_around(position)
+  var beat = start
+  while beat <= position { beat += beats(1) }
+  min(beat, end)
 }
 
-fn setting_at(changes: [(Int, Int)], position: Int) -> Int {
+// Counts the bars from the top of the song, as a player would.
+fn Model.bar_around(self, position: Beats) -> (Beats, Beats) {
+  var start = Beats(0)
+  loop {
+    var end = start + setting_at(@chart.bar_lengths, start)
+    for (change, _) in @chart.bar_lengths {
+      if start < change < end { end = change }
+    }
+
+    if position < end { return (start, end) }
+    start = end
+  }
+}
+
+fn setting_at<Setting: Plain>(changes: [(Beats, Setting)], position: Beats) -> Setting {
   var latest = changes[0]
   for change in changes {
     if latest.0 <= change.0 <= position { latest = change }

@@ -1,33 +1,37 @@
-// Random sessions of calls, and a driver that makes them. Musical time is in half beats here, and
-// songs are short, so that events, bar lines and loops often coincide.
+// Random sessions of calls, and a driver that makes them. Most things fall on half beats, and songs
+// are short, so that events, bar lines and loops often coincide.
 
-import downbeat { Event, Message, PartId, Pattern, Scheduler, SongMap, Tempo, When, beats }
+import downbeat {
+  Beats, BeatsPerMinute, Event, Message, PartId, Pattern, Scheduler, SongMap, When, beats,
+}
 import random { Rng }
 
-pub data Note { at: Int, duration: Int, output: Size, label: Int }
-pub data Riff { length: Int, notes: List<Note> }
+const half_beat = beats(1, 2)
+
+pub data Riff { length: Beats, events: List<Event<Int>> }
 
 // Each list has (position, setting) pairs in any order, except that the first is at 0.
-pub data Chart { tempos: List<(Int, Int)>, bar_lengths: List<(Int, Int)> }
+pub data Chart { tempos: List<(Beats, BeatsPerMinute)>, bar_lengths: List<(Beats, Beats)> }
 
 pub type Step =
   | wait(Duration)
   | play
   | pause(When)
-  | place(Riff, Int, Int)
+  | place(Riff, Beats, Beats?)
   | launch(Riff, When)
   | launch_once(Riff, When)
   | stop(Int, When)
-  | jump(Int, When)
-  | set_loop(Int, Int)
+  | jump(Beats, When)
+  | set_loop(Beats, Beats)
   | clear_loop
-  | set_tempo(Int, When)
+  | set_tempo(BeatsPerMinute, When)
   | follow_map(When)
   | set_map(Chart)
 
 pub data Session { chart: Chart, delays: List<Duration>, lookahead: Duration, steps: List<Step> }
 
-// A session that's on the grid only changes on half beats, which last whole milliseconds.
+// A session that's on the grid only changes on half beats, which last whole milliseconds. Any other
+// also has triplets, odd ticks, tempos with six decimal places, `:now` and new maps.
 pub fn Session.new(seed: u64, is_on_grid: Bool) -> Session {
   var dice = Dice { rng: random.new(seed), is_on_grid }
   Session {
@@ -44,14 +48,14 @@ fn Dice.step(edit self) -> Step {
   match @rng.below(24) {
     0 | 1 => :play
     2 => :pause(@when())
-    3 => :place(@riff(), @rng.below(24), 1 + @rng.below(40))
+    3 => :place(@riff(), @distance(24), if @rng.below(4) == 0 { none } else { @length(40) })
     4 => :launch(@riff(), @when())
     5 => :launch_once(@riff(), @when())
     6 => :stop(@rng.below(4), @when())
-    7 | 8 => :jump(@rng.below(24), @when())
+    7 | 8 => :jump(@distance(24), @when())
     9 => {
-      start = @rng.below(20)
-      :set_loop(start, start + 1 + @rng.below(12))
+      start = @distance(20)
+      :set_loop(start, start + @length(12))
     }
     10 => :clear_loop
     11 => :set_tempo(@tempo(), @when())
@@ -72,33 +76,56 @@ fn Dice.time(edit self, eighths: Int) -> Duration {
   if is_round { @rng.below(eighths) * 125ms } else { @rng.below(eighths * 125_000) * 1us }
 }
 
-fn Dice.tempo(edit self) -> Int {
-  is_round = @is_on_grid or @rng.below(2) == 0
-  if is_round { [60, 100, 120, 240][@rng.below(4)] } else { 1 + @rng.below(300) }
+fn Dice.distance(edit self, half_beats: Int) -> Beats {
+  round = half_beat * @rng.below(half_beats)
+  if @is_on_grid { return round }
+
+  match @rng.below(12) {
+    0 => round + 1
+    1 => round + half_beat - 1
+    2 => round + beats(1, 3)
+    3 => round + Beats(@rng.below(Int(half_beat)))
+    else => round
+  }
+}
+
+fn Dice.length(edit self, half_beats: Int) -> Beats { half_beat + @distance(half_beats) }
+
+fn Dice.tempo(edit self) -> BeatsPerMinute {
+  match if @is_on_grid { 0 } else { @rng.below(3) } {
+    0 => BeatsPerMinute([60, 100, 120, 240][@rng.below(4)])
+    1 => BeatsPerMinute(1 + @rng.below(300))
+    else => BeatsPerMinute.units(100_000 + @rng.below(300_000_000))
+  }
 }
 
 fn Dice.chart(edit self) -> Chart {
   Chart {
-    tempos: List.filled_by(3, index => (index * @rng.below(12), @tempo())),
-    bar_lengths: List.filled_by(3, index => (index * @rng.below(12), 1 + @rng.below(8))),
+    tempos: List.filled_by(3, index => (@distance(12) * index, @tempo())),
+    bar_lengths: List.filled_by(3, index => (@distance(12) * index, @length(8))),
   }
 }
 
 fn Dice.riff(edit self) -> Riff {
-  length = 1 + @rng.below(12)
-  Riff { length, notes: List.filled_by(@rng.below(6), _ => @note(length)) }
+  length = @length(12)
+  Riff { length, events: List.filled_by(@rng.below(6), _ => @event(length)) }
 }
 
-fn Dice.note(edit self, length: Int) -> Note {
-  Note {
-    at: @rng.below(length),
-    duration: @rng.below(10),
+fn Dice.event(edit self, length: Beats) -> Event<Int> {
+  Event {
+    at: @distance(12) % length,
+    duration: @distance(10),
     output: @rng.below(3),
-    label: @rng.below(1000),
+    value: @rng.below(1000),
   }
 }
 
-pub data Driver { song: Scheduler<Int>, now: Duration = 0s, parts: List<PartId> = [] }
+pub data Driver {
+  song: Scheduler<Int>,
+  now: Duration = 0s,
+  parts: List<PartId> = [],
+  resumed_at: Duration? = none,
+}
 
 pub fn Driver.new(session: Session) -> Driver {
   delays = session.delays.map(delay => downbeat.Delay(delay))
@@ -112,17 +139,17 @@ pub fn Driver.run(edit self, step: Step) -> List<Message<Int>> {
       @now += time
       return @song.release(@now)
     }
-    :play => @song.play(@now)
+    :play => @resumed_at = @song.play(@now)
     :pause(when) => @song.pause(when)
     :place(riff, at, length) =>
-      @parts.push(@song.place(to_pattern(riff), beats(at, 2), beats(length, 2)))
+      @parts.push(@song.place(to_pattern(riff), at, length.map(given => downbeat.Length(given))))
     :launch(riff, when) => @parts.push(@song.launch(to_pattern(riff), when))
     :launch_once(riff, when) => @parts.push(@song.launch_once(to_pattern(riff), when))
     :stop(age, when) => if @parts.get(@parts.size - 1 - age) is some(id) { @song.stop(id, when) }
-    :jump(to, when) => @song.jump(beats(to, 2), when)
-    :set_loop(start, end) => @song.set_loop(beats(start, 2), beats(end, 2))
+    :jump(to, when) => @song.jump(to, when)
+    :set_loop(start, end) => @song.set_loop(start, end)
     :clear_loop => @song.clear_loop()
-    :set_tempo(tempo, when) => @song.set_tempo(Tempo(tempo), when)
+    :set_tempo(tempo, when) => @song.set_tempo(tempo, when)
     :follow_map(when) => @song.follow_map(when)
     :set_map(chart) => @song.set_map(to_map(chart))
   }
@@ -132,20 +159,9 @@ pub fn Driver.run(edit self, step: Step) -> List<Message<Int>> {
 
 fn to_map(chart: Chart) -> SongMap {
   var map = SongMap.new(1, beats(1))
-  for (from, tempo) in chart.tempos { map.set_tempo(beats(from, 2), Tempo(tempo)) }
-  for (from, length) in chart.bar_lengths { map.set_bar_length(beats(from, 2), beats(length, 2)) }
+  for (from, tempo) in chart.tempos { map.set_tempo(from, tempo) }
+  for (from, length) in chart.bar_lengths { map.set_bar_length(from, length) }
   map
 }
 
-fn to_pattern(riff: Riff) -> Pattern<Int> {
-  Pattern.new(beats(riff.length, 2), riff.notes.map(to_event))
-}
-
-fn to_event(note: Note) -> Event<Int> {
-  Event {
-    at: beats(note.at, 2),
-    duration: beats(note.duration, 2),
-    output: note.output,
-    value: note.label,
-  }
-}
+fn to_pattern(riff: Riff) -> Pattern<Int> { Pattern.new(riff.length, riff.events) }
