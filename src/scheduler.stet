@@ -265,7 +265,11 @@ fn Scheduler.play_stretch(edit self, frontier: Duration) {
   @position += stretch.length
   @position_heard_at = stretch.ends()
 
-  if @loop_region is some(region) and @position == region.end { @turn_loop(region) }
+  // A stretch is empty if the playhead was already at the end of the timeline.
+  if @loop_region is some(region) and @position == region.end and stretch.length > 0 {
+    @turn_loop(region)
+  }
+
   @run_due_cues()
   if @position == end_of_timeline { @run(:pause) }
 }

@@ -59,3 +59,15 @@ test "thousands of laps through two awkward tempos don't drift" {
   laps = song.release(12_001s).filter(message => message.edge is :start)
   expect laps.size == 9101 and laps[9100].heard_at == 12_000s
 }
+
+test "a loop that ends with the timeline only turns if it's played up to there" {
+  end = beats(100_000_000_000)
+  (from, expected) = each((end - beats(1), "a@1"), (end, ""))
+  var song = plain_scheduler()
+  song.place(letters("a"), at: 0)
+  song.set_loop(0, end)
+  song.jump(from, :now)
+  song.play(0s)
+  expect starts(song.release(1m)) == expected
+  expect song.is_idle() == (from == end)
+}
