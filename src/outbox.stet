@@ -31,12 +31,15 @@ pub type Outbox<Value: Owned + Copy> {
   sounding: List<Note<Value>> = [],
   waiting: List<Message<Value>> = [],
 
+  // Every start that has been made, by its occurrence.
+  pub readonly starts: ProofOnly<List<Message<Value>>> = proof_only([]),
+
   // All that release has returned, and the latest horizon that it was given.
   pub readonly released: ProofOnly<List<Message<Value>>> = proof_only([]),
   pub readonly released_until: ProofOnly<Duration> = proof_only(longest_time * -2),
 }
   // Each occurrence has exactly one start. It has exactly one ending too, unless it's sounding.
-  claim @next_occurrence >= 0
+  claim @next_occurrence == @starts.size
   claim every occurrence: Int {
     tally(@released, :start, occurrence) + tally(@waiting, :start, occurrence)
       == if 0 <= occurrence < @next_occurrence { 1 } else { 0 }
@@ -48,6 +51,17 @@ pub type Outbox<Value: Owned + Copy> {
       == if 0 <= occurrence < @next_occurrence { 1 } else { 0 }
   }
 
+  // Each message agrees with its occurrence's start.
+  claim every message in @released { agrees(message, @starts) }
+  claim every message in @waiting { agrees(message, @starts) }
+  claim every note in @sounding { note.start.edge is :start and agrees(note.start, @starts) }
+
+  // What has been released is in the order to send it.
+  claim is_in_order(@released)
+  claim every message in @released {
+    message.send_at < @released_until and is_compensated(message, @delays)
+  }
+
   // Nothing waits for a time that has been released, and each message allows for its own delay.
   claim every message in @waiting { message.send_at >= @released_until }
   claim every message in @waiting { is_compensated(message, @delays) }
@@ -57,6 +71,57 @@ pub type Outbox<Value: Owned + Copy> {
 pub spec fn is_compensated<Value>(message: Message<Value>, delays: [Delay]) -> Bool {
   message.output < delays.size
     and message.send_at.micros() + delays[message.output].micros() == message.heard_at.micros()
+}
+
+// The order is by send_at, then by occurrence, and then a start before its ending.
+pub spec fn is_in_order<Value>(messages: [Message<Value>]) -> Bool {
+  every later in 0..messages.size {
+    every earlier in 0..later { not goes_before(messages[later], messages[earlier]) }
+  }
+}
+
+spec fn goes_before<Value>(a: Message<Value>, b: Message<Value>) -> Bool {
+  if a.send_at != b.send_at { return a.send_at < b.send_at }
+  if a.occurrence != b.occurrence { return a.occurrence < b.occurrence }
+  a.edge is :start and b.edge is :end
+}
+
+// Whether each ending comes after a start that it matches.
+pub spec fn is_paired<Value>(messages: [Message<Value>]) -> Bool {
+  every later, message in messages {
+    message.edge is :start or any earlier in 0..later {
+      messages[earlier].edge is :start and follows(message, messages[earlier])
+    }
+  }
+}
+
+// Whether two messages are about the same note, and the second isn't heard before the first.
+spec fn follows<Value>(message: Message<Value>, start: Message<Value>) -> Bool {
+  message.occurrence == start.occurrence
+    and message.part == start.part
+    and message.output == start.output
+    and identical(message.value, start.value)
+    and message.heard_at >= start.heard_at
+}
+
+spec fn agrees<Value>(message: Message<Value>, starts: [Message<Value>]) -> Bool {
+  0 <= message.occurrence < starts.size
+    and follows(message, starts[message.occurrence])
+    and (message.edge is :end or identical(message, starts[message.occurrence]))
+}
+
+// Whether nothing that it holds is to be heard after this microsecond.
+pub spec fn Outbox.is_behind(self, heard_at: Int) -> Bool {
+  @waiting.all(message => message.heard_at.micros() <= heard_at)
+    and @sounding.all(note => note.start.heard_at.micros() <= heard_at)
+}
+
+// Whether it holds only what's heard by the end of a stretch, and no note runs out before it
+// starts.
+pub spec fn Outbox.fits(self, stretch: Stretch) -> Bool {
+  @is_behind(stretch.microsecond_at(Int(stretch.length))) and every note in @sounding {
+    note.start.heard_at.micros() <= stretch.microsecond_at(Int(note.remaining))
+  }
 }
 
 // Whether every output can still be sent something that's to be heard at this microsecond.
@@ -78,7 +143,9 @@ pub fn Outbox.new(take delays: List<Delay>) -> Outbox<Value> {
 
 // Starts an event at an offset into a stretch. Call pass once all of that stretch's have started.
 pub fn Outbox.start(edit self, part: PartId, event: Event<Value>, stretch: Stretch, offset: Beats) {
-  proved require offset >= 0 and @is_open(nearest_microsecond(stretch.starts))
+  proved require 0 <= offset < stretch.length
+  proved require @is_open(nearest_microsecond(stretch.starts)) and @fits(stretch)
+  claim @fits(stretch)
 
   heard_at = stretch.heard_at(offset)
   start = Message {
@@ -92,13 +159,15 @@ pub fn Outbox.start(edit self, part: PartId, event: Event<Value>, stretch: Stret
   }
 
   @next_occurrence += 1
+  @starts = proof_only(@starts + [start])
   @waiting.push(start)
   @sounding.push(Note { start, remaining: offset + event.duration })
 }
 
 // Ends the notes that run out during a stretch, and counts the others down.
 pub fn Outbox.pass(edit self, stretch: Stretch) {
-  proved require @is_open(nearest_microsecond(stretch.starts))
+  proved require @is_open(nearest_microsecond(stretch.starts)) and @fits(stretch)
+  claim @is_behind(stretch.microsecond_at(Int(stretch.length)))
 
   spec notes = @sounding
   for index, note in take @sounding.take() {
@@ -117,7 +186,8 @@ pub fn Outbox.pass(edit self, stretch: Stretch) {
 
 // Ends some parts' notes early.
 pub fn Outbox.cut(edit self, parts: Set<PartId>, heard_at: Duration) {
-  proved require @is_open(heard_at.micros())
+  proved require @is_open(heard_at.micros()) and @is_behind(heard_at.micros())
+  claim @is_behind(heard_at.micros())
   claim identical(@sounding, (old @sounding).filter(note => not parts.has(note.start.part)))
 
   for index, note in @sounding {
@@ -137,6 +207,7 @@ pub fn Outbox.cut(edit self, parts: Set<PartId>, heard_at: Duration) {
 pub fn Outbox.release(edit self, horizon: Duration) -> List<Message<Value>> {
   claim identical(@released, old @released + result)
   claim @released_until == max(old @released_until, horizon)
+  claim is_paired(@released)
   claim every message in result {
     old @released_until <= message.send_at < horizon and is_compensated(message, @delays)
   }
@@ -148,6 +219,7 @@ pub fn Outbox.release(edit self, horizon: Duration) -> List<Message<Value>> {
   due.sort_by(message => (message.send_at, message.occurrence, message.edge is :end))
   @released = proof_only(@released + due)
   @released_until = proof_only(max(@released_until, horizon))
+  proof endings_follow_starts(self)
   due
 }
 
@@ -163,4 +235,19 @@ fn ending<Value: Owned>(
   delays: [Delay],
 ) -> Message<Value> {
   Message { ..start, edge: :end, send_at: heard_at - delays[start.output], heard_at }
+}
+
+// A start is sent no later than its ending, so it can't still be waiting, or be behind it in order.
+proof fn endings_follow_starts<Value: Owned + Copy>(outbox: Outbox<Value>) {
+  claim is_paired(outbox.released)
+
+  released = outbox.released
+  prove every later, message in released {
+    message.edge is :start or any earlier in 0..later {
+      released[earlier].edge is :start and follows(message, released[earlier])
+    }
+  } by {
+    prove tally(outbox.waiting, :start, message.occurrence) == 0
+    prove tally(released, :start, message.occurrence) == 1
+  }
 }

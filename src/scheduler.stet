@@ -5,7 +5,7 @@
 // has been released, and every output hears them at the same point in the music.
 
 import ./grid { Loop, When }
-import ./outbox { Message, Outbox, PartId, is_compensated, tally }
+import ./outbox { Message, Outbox, PartId, is_compensated, is_in_order, is_paired, tally }
 import ./part { Part }
 import ./pattern { Pattern }
 import ./song_map { SongMap }
@@ -38,6 +38,7 @@ pub type Scheduler<Value: Owned + Copy> {
 
   // Commands act at the playhead, which is beyond all that has been released to any output.
   claim @outbox.is_open(nearest_microsecond(@position_heard_at))
+  claim @outbox.is_behind(nearest_microsecond(@position_heard_at))
   claim every pub method except [release] {
     identical(@outbox.released, old @outbox.released)
       and @outbox.released_until == old @outbox.released_until
@@ -167,6 +168,8 @@ pub fn Scheduler.is_idle(self) -> Bool {
     starts <= 1 and endings <= 1 and (starts == endings or not result)
   }
 
+  claim not (result and @is_playing)
+
   not @is_playing and @outbox.is_empty()
 }
 
@@ -182,6 +185,17 @@ pub fn Scheduler.release(edit self, now: ClockTime) -> List<Message<Value>> {
   }
 
   claim every message in result { is_compensated(message, @outbox.delays) }
+
+  // Over all the calls, messages come in order. Each ending comes after its start, is heard no
+  // sooner, and has the same part, output and value.
+  claim is_in_order(@outbox.released) and is_paired(@outbox.released)
+
+  // While it's paused, nothing later is added, and it's idle once the window passes what was left.
+  claim every last: Int {
+    if not old @is_playing and (old @outbox).is_behind(last) {
+      @outbox.is_behind(last) and (@is_idle() or (now + @lookahead).micros() <= last)
+    }
+  }
 
   frontier = @frontier(now)
   while @is_playing and @playhead_time() < frontier { @play_stretch(frontier) }
@@ -296,7 +310,8 @@ fn start_events<Value: Owned + Copy>(
   stretch: Stretch,
   edit outbox: Outbox<Value>,
 ) {
-  proved require outbox.is_open(nearest_microsecond(stretch.starts))
+  proved require outbox.is_open(nearest_microsecond(stretch.starts)) and outbox.fits(stretch)
+  claim outbox.fits(stretch)
 
   var starts = List<(Beats, Int, Int)>()
   for part_index, part in parts {

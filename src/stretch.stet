@@ -4,7 +4,7 @@ import ./units { Beats, FineTime, Position, Tempo, first_stamped, nearest_micros
 
 pub type Stretch {
   pub readonly starts: FineTime,
-  tick_length: FineTime,
+  pub readonly tick_length: FineTime,
   pub readonly length: Position,
 }
   claim @tick_length > 0
@@ -18,14 +18,27 @@ pub fn Stretch.new(starts: FineTime, tempo: Tempo, limit: Position, frontier: Du
   Stretch { starts, tick_length, length: Beats(Int(min(ticks, i128(Int(limit))))) }
 }
 
+pub spec fn Stretch.microsecond_at(self, offset: Int) -> Int {
+  claim if offset >= 0 { result >= nearest_microsecond(@starts) }
+
+  nearest_microsecond(@starts + @tick_length * offset)
+}
+
+pub proof fn time_runs_forward(stretch: Stretch, earlier: Int, later: Int) {
+  about stretch.microsecond_at(earlier), stretch.microsecond_at(later)
+  claim if earlier <= later {
+    stretch.microsecond_at(earlier) <= stretch.microsecond_at(later)
+  }
+}
+
 pub fn Stretch.heard_at(self, offset: Beats) -> Duration {
-  claim if offset >= 0 { result.micros() >= nearest_microsecond(@starts) }
+  claim result.micros() == @microsecond_at(Int(offset))
 
   stamp(@time_at(offset))
 }
 
 pub fn Stretch.ends(self) -> FineTime {
-  claim result >= @starts
+  claim result >= @starts and nearest_microsecond(result) == @microsecond_at(Int(@length))
 
   @time_at(@length)
 }
