@@ -67,6 +67,7 @@ pub type Outbox<Value: Owned + Copy> {
   claim every message in @waiting { is_compensated(message, @delays) }
   claim every note in @sounding { note.remaining >= 0 }
   claim every delay in @delays { delay <= @longest_delay }
+  claim @longest_delay == 0s or @delays.has(@longest_delay)
 
 pub spec fn is_compensated<Value>(message: Message<Value>, delays: [Delay]) -> Bool {
   message.output < delays.size
@@ -208,6 +209,7 @@ pub fn Outbox.release(edit self, horizon: Duration) -> List<Message<Value>> {
   claim identical(@released, old @released + result)
   claim @released_until == max(old @released_until, horizon)
   claim is_paired(@released)
+  claim every last: Int { not (old self).is_behind(last) or @is_behind(last) }
   claim every message in result {
     old @released_until <= message.send_at < horizon and is_compensated(message, @delays)
   }

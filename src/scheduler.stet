@@ -44,6 +44,9 @@ pub type Scheduler<Value: Owned + Copy> {
       and @outbox.released_until == old @outbox.released_until
   }
 
+  // Only time passing moves the playhead's time, so no command can make the music drift.
+  claim every pub method except [play, release] { @position_heard_at == old @position_heard_at }
+
 type Command<Value> =
   | launch(Part<Value>)
   | stop(PartId)
@@ -122,6 +125,15 @@ pub fn Scheduler.stop(edit self, part: PartId, when: When) { @cue(:stop(part), w
 // playhead's position will be heard, which is the time to start a backing track. It calls off a
 // pause that's still waiting.
 pub fn Scheduler.play(edit self, now: ClockTime) -> ignorable Duration {
+  claim @is_playing and result.micros() == nearest_microsecond(@position_heard_at)
+  claim if old @is_playing { @position_heard_at == old @position_heard_at }
+  claim if not old @is_playing {
+    result.micros() == max(
+      nearest_microsecond(old @position_heard_at),
+      (now + @lookahead + @outbox.longest_delay).micros(),
+    )
+  }
+
   if not @is_playing { @rest_until(@frontier(now)) }
   @is_playing = true
   @cues.retain(cue => cue.command is not :pause)
@@ -198,7 +210,11 @@ pub fn Scheduler.release(edit self, now: ClockTime) -> List<Message<Value>> {
   }
 
   frontier = @frontier(now)
-  while @is_playing and @playhead_time() < frontier { @play_stretch(frontier) }
+  while @is_playing and @playhead_time() < frontier {
+    invariant old @is_playing or identical(self, old self)
+
+    @play_stretch(frontier)
+  }
 
   @rest_until(frontier)
   @outbox.release(now + @lookahead)

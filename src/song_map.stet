@@ -17,6 +17,10 @@ spec fn covers_timeline<Setting>(sections: [Section<Setting>]) -> Bool {
 pub data Bar { start: Beats, end: Beats }
 
 pub fn SongMap.new(tempo: Tempo, bar_length: Length) -> SongMap {
+  claim every at: Position {
+    result.tempo_at(at) == tempo and result.bar_at(at).start == at - at % bar_length
+  }
+
   SongMap {
     tempos: [Section { from: 0, setting: tempo }],
     bar_lengths: [Section { from: 0, setting: bar_length }],
@@ -26,12 +30,25 @@ pub fn SongMap.new(tempo: Tempo, bar_length: Length) -> SongMap {
 // Sets the tempo from a position until the next change. Changes can be made in any order, and one
 // replaces any other at the same position.
 pub fn SongMap.set_tempo(edit self, from: Position, tempo: Tempo) {
+  claim @bar_lengths == old @bar_lengths
+  claim every at: Position {
+    is_reached = from <= at and not (old @tempos).any(change => from < change.from <= at)
+    @tempo_at(at) == if is_reached { tempo } else { (old self).tempo_at(at) }
+  }
+
   put(edit @tempos, Section { from, setting: tempo })
 }
 
 // Sets the length of the bars from a position until the next change. A bar starts there, even if
 // that cuts the one before it short.
 pub fn SongMap.set_bar_length(edit self, from: Position, length: Length) {
+  claim @tempos == old @tempos
+  claim every at: Position {
+    is_reached = from <= at and not (old @bar_lengths).any(change => from < change.from <= at)
+    @bar_at(at).start
+      == if is_reached { at - (at - from) % length } else { (old self).bar_at(at).start }
+  }
+
   put(edit @bar_lengths, Section { from, setting: length })
 }
 
@@ -85,6 +102,13 @@ fn index_at<Setting>(sections: [Section<Setting>], position: Position) -> Int {
 fn put<Setting: Owned>(edit sections: List<Section<Setting>>, take section: Section<Setting>) {
   proved require covers_timeline(sections)
   claim covers_timeline(sections)
+  claim every at: Position {
+    was = (old sections)[index_at(old sections, at)]
+    identical(
+      sections[index_at(sections, at)],
+      if was.from <= (old section).from <= at { old section } else { was },
+    )
+  }
 
   index = index_at(sections, section.from)
   if sections[index].from == section.from {

@@ -1,6 +1,8 @@
 // A run of ticks at one tempo, and when each of them is heard.
 
-import ./units { Beats, FineTime, Position, Tempo, first_stamped, nearest_microsecond, stamp }
+import ./units {
+  Beats, FineTime, Position, Tempo, first_stamped, nearest_microsecond, stamp, tick_time,
+}
 
 pub type Stretch {
   pub readonly starts: FineTime,
@@ -12,6 +14,10 @@ pub type Stretch {
 // Returns the ticks that are heard before the frontier, or just the first of them up to a limit.
 pub fn Stretch.new(starts: FineTime, tempo: Tempo, limit: Position, frontier: Duration) -> Stretch {
   require starts < first_stamped(frontier)
+  claim result.starts == starts and result.tick_length == tick_time(tempo)
+  claim min(1, limit) <= result.length <= limit
+  claim result.microsecond_at(Int(result.length) - 1) < frontier.micros()
+  claim result.length == limit or result.microsecond_at(Int(result.length)) >= frontier.micros()
 
   tick_length = units.tick_length(tempo)
   ticks = (first_stamped(frontier) - 1 - starts) / tick_length + 1
@@ -38,6 +44,7 @@ pub fn Stretch.heard_at(self, offset: Beats) -> Duration {
 }
 
 pub fn Stretch.ends(self) -> FineTime {
+  claim result == @starts + @tick_length * Int(@length)
   claim result >= @starts and nearest_microsecond(result) == @microsecond_at(Int(@length))
 
   @time_at(@length)

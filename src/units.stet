@@ -49,7 +49,11 @@ const fine_per_microsecond = 1_000_000_000_000_000_000
 // times are added up in these, and only rounded when they're stamped on a message.
 pub type FineTime = i128
 
-pub fn to_fine(time: Duration) -> FineTime { i128(time.micros()) * fine_per_microsecond }
+pub fn to_fine(time: Duration) -> FineTime {
+  claim result == time.micros() * 10.power(24 - 6)
+
+  i128(time.micros()) * fine_per_microsecond
+}
 
 // Rounds to the nearest microsecond.
 pub fn stamp(time: FineTime) -> Duration {
@@ -60,6 +64,8 @@ pub fn stamp(time: FineTime) -> Duration {
 }
 
 pub spec fn nearest_microsecond(time: Int) -> Int {
+  claim (2 * (time - result * 10.power(24 - 6))).abs() <= 10.power(24 - 6)
+
   (time + fine_per_microsecond / 2).floor_div(fine_per_microsecond)
 }
 
@@ -67,7 +73,16 @@ pub spec fn nearest_microsecond(time: Int) -> Int {
 pub fn first_stamped(time: Duration) -> FineTime { to_fine(time) - fine_per_microsecond / 2 }
 
 pub fn tick_length(tempo: Tempo) -> FineTime {
-  claim result > 0
+  claim result == tick_time(tempo)
 
   to_fine(1m) * 1_000_000 / (i128(tempo.units) * ticks_per_beat)
+}
+
+// How long a tick lasts. It's short of the true time by less than one unit of FineTime, which adds
+// up to less than a microsecond over the whole timeline. A tempo's units are millionths.
+pub spec fn tick_time(tempo: Tempo) -> Int {
+  claim result > 0
+  claim 0 <= 60 * 10.power(24 + 6) - result * tempo.units * 5_765_760 < tempo.units * 5_765_760
+
+  60 * 10.power(24 + 6) / (tempo.units * ticks_per_beat)
 }
