@@ -225,6 +225,10 @@ pub fn Outbox.release(edit self, horizon: Duration) -> List<Message<Value>> {
   due
 }
 
+pub spec fn Outbox.is_sounding(self, part: PartId) -> Bool {
+  @sounding.any(note => note.start.part == part)
+}
+
 pub fn Outbox.sounding_parts(self) -> Set<PartId> { Set.of(@sounding.map(note => note.start.part)) }
 
 pub fn Outbox.is_silent(self) -> Bool { @sounding.is_empty() }

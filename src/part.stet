@@ -10,9 +10,9 @@ pub type Mode = placed(Length) | repeating | once
 pub type Part<Value> {
   pub readonly id: PartId,
   pub readonly pattern: Pattern<Value>,
-  mode: Mode,
-  cursor: Beats,
-  has_begun: Bool = false,
+  pub readonly mode: Mode,
+  pub readonly cursor: Beats,
+  pub readonly has_begun: Bool = false,
 }
 
 pub fn Part.new(
@@ -21,6 +21,9 @@ pub fn Part.new(
   mode: Mode,
   cursor: Beats = 0,
 ) -> Part<Value> {
+  claim result.id == id and identical(result.pattern, old pattern)
+  claim result.mode == mode and result.cursor == cursor
+
   Part { id, pattern, mode, cursor }
 }
 
@@ -42,6 +45,15 @@ pub fn Part.advance(edit self, distance: Position) {
   @has_begun = true
   @cursor += distance
   if @mode is :repeating { @cursor = @cursor % @pattern.length }
+}
+
+// Whether this is the same part as before a jump, and has moved with the song if it was placed.
+pub spec fn Part.has_followed(self, was: Part<Value>, in_song: Int) -> Bool {
+  identical(self, Part { ..was, cursor: @cursor }) and match @mode {
+    :placed(_) => Int(@cursor) == Int(was.cursor) + in_song
+    :repeating => @has_begun or @cursor == was.cursor
+    :once => @cursor == was.cursor
+  }
 }
 
 // Follows a jump that moves the playhead by one distance in the song, and by another in its bar.

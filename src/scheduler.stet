@@ -4,6 +4,8 @@
 // ahead of it is still in beats. Commands only act at the playhead, so they can't contradict what
 // has been released, and every output hears them at the same point in the music.
 
+part scheduler_terms
+
 import ./grid { Loop, When }
 import ./outbox { Message, Outbox, PartId, is_compensated, is_in_order, is_paired, tally }
 import ./part { Part }
@@ -47,6 +49,16 @@ pub type Scheduler<Value: Owned + Copy> {
   // Only time passing moves the playhead's time, so no command can make the music drift.
   claim every pub method except [play, release] { @position_heard_at == old @position_heard_at }
 
+  // Each setting is changed only by its own calls.
+  claim every pub method except [set_map] { identical(@map, old @map) }
+  claim every pub method except [set_loop, clear_loop] { @loop_region == old @loop_region }
+  claim every pub method except [set_tempo, follow_map] { @keeps_tempo(old self) }
+
+  // No command is left waiting while the playhead is on its line.
+  claim every pub method {
+    if (old self).is_settled() { @is_settled() }
+  }
+
 type Command<Value> =
   | launch(Part<Value>)
   | stop(PartId)
@@ -78,7 +90,8 @@ pub fn Scheduler.new(
   take delays: List<Delay>,
   lookahead: Delay,
 ) -> Scheduler<Value> {
-  claim result.outbox.released.is_empty()
+  claim result.outbox.released.is_empty() and result.is_settled()
+  claim identical(result.map, old map) and result.position == 0 and not result.is_playing
   claim result.lookahead == lookahead and result.outbox.delays == old delays
 
   Scheduler { map, lookahead, outbox: Outbox.new(delays) }
@@ -92,6 +105,12 @@ pub fn Scheduler.place(
   at: Position,
   length: Length? = none,
 ) -> ignorable PartId fails UnknownOutput {
+  claim fails == @lacks_output(old pattern)
+  claim if succeeds {
+    part = Part.new(result, old pattern, :placed(length else (old pattern).length), @position - at)
+    @has_obeyed(old self, :launch(part))
+  }
+
   id = @admit(pattern)
   filled = length else pattern.length
   @parts.push(Part.new(id, pattern, :placed(filled), @position - at))
@@ -101,6 +120,11 @@ pub fn Scheduler.place(
 // Starts a pattern from its beginning, and repeats it until it's stopped.
 pub fn Scheduler.launch(edit self, take pattern: Pattern<Value>, when: When) -> ignorable PartId
     fails UnknownOutput {
+  claim fails == @lacks_output(old pattern)
+  claim if succeeds {
+    @has_taken(old self, :launch(Part.new(result, old pattern, :repeating)), when)
+  }
+
   id = @admit(pattern)
   @cue(:launch(Part.new(id, pattern, :repeating)), when)
   id
@@ -112,6 +136,11 @@ pub fn Scheduler.launch_once(
   take pattern: Pattern<Value>,
   when: When,
 ) -> ignorable PartId fails UnknownOutput {
+  claim fails == @lacks_output(old pattern)
+  claim if succeeds {
+    @has_taken(old self, :launch(Part.new(result, old pattern, :once)), when)
+  }
+
   id = @admit(pattern)
   @cue(:launch(Part.new(id, pattern, :once)), when)
   id
@@ -119,13 +148,19 @@ pub fn Scheduler.launch_once(
 
 // Removes a part that was placed or launched, and ends its notes. If it's still waiting to be
 // launched by then, it never plays. If it has already gone, nothing happens.
-pub fn Scheduler.stop(edit self, part: PartId, when: When) { @cue(:stop(part), when) }
+pub fn Scheduler.stop(edit self, part: PartId, when: When) {
+  claim @has_taken(old self, :stop(part), when)
+
+  @cue(:stop(part), when)
+}
 
 // Starts or resumes as soon as every output can be given its full lookahead. Returns when the
 // playhead's position will be heard, which is the time to start a backing track. It calls off a
 // pause that's still waiting.
 pub fn Scheduler.play(edit self, now: ClockTime) -> ignorable Duration {
-  claim @is_playing and result.micros() == nearest_microsecond(@position_heard_at)
+  claim @is_playing and @position == old @position and identical(@parts, old @parts)
+  claim identical(@cues, (old @cues).filter(cue => cue.command is not :pause))
+  claim result.micros() == nearest_microsecond(@position_heard_at)
   claim if old @is_playing { @position_heard_at == old @position_heard_at }
   claim if not old @is_playing {
     result.micros() == max(
@@ -141,29 +176,62 @@ pub fn Scheduler.play(edit self, now: ClockTime) -> ignorable Duration {
 }
 
 // Halts the playhead, and ends every note. Parts and waiting commands keep their places.
-pub fn Scheduler.pause(edit self, when: When) { @cue(:pause, when) }
+pub fn Scheduler.pause(edit self, when: When) {
+  claim @has_taken(old self, :pause, when)
+
+  @cue(:pause, when)
+}
 
 // Moves the playhead. Placed patterns go with it, and repeating ones keep their place in the bar.
 // Any part that's moved has its notes ended.
-pub fn Scheduler.jump(edit self, to: Position, when: When) { @cue(:jump(to), when) }
+pub fn Scheduler.jump(edit self, to: Position, when: When) {
+  claim @has_taken(old self, :jump(to), when)
+
+  @cue(:jump(to), when)
+}
 
 // Makes the playhead jump to the start whenever it plays up to the end. If it's already at the end
 // or past it, it carries on until you jump back.
 pub fn Scheduler.set_loop(edit self, start: Position, end: Position) fails EmptyLoop {
+  claim fails == (end <= start)
+  claim if succeeds {
+    identical(self, Scheduler { ..old self, loop_region: Loop { start, end } })
+  }
+
+  claim if fails { identical(self, old self) }
+
   if end <= start { fail EmptyLoop {} }
   @loop_region = Loop { start, end }
 }
 
-pub fn Scheduler.clear_loop(edit self) { @loop_region = none }
+pub fn Scheduler.clear_loop(edit self) {
+  claim identical(self, Scheduler { ..old self, loop_region: none })
+
+  @loop_region = none
+}
 
 // Holds one tempo in place of the map's, through loops and jumps, until follow_map.
-pub fn Scheduler.set_tempo(edit self, tempo: Tempo, when: When) { @cue(:hold_tempo(tempo), when) }
+pub fn Scheduler.set_tempo(edit self, tempo: Tempo, when: When) {
+  claim @has_taken(old self, :hold_tempo(tempo), when)
 
-pub fn Scheduler.follow_map(edit self, when: When) { @cue(:hold_tempo(none), when) }
+  @cue(:hold_tempo(tempo), when)
+}
+
+pub fn Scheduler.follow_map(edit self, when: When) {
+  claim @has_taken(old self, :hold_tempo(none), when)
+
+  @cue(:hold_tempo(none), when)
+}
 
 // Replaces the tempos and bar lengths. The playhead keeps its position and its time, so changing
 // what's behind it shifts nothing.
 pub fn Scheduler.set_map(edit self, take map: SongMap) {
+  claim identical(@map, old map) and @is_settled()
+
+  // It changes nothing else, except to obey a command that the new map makes due.
+  spec remapped = Scheduler { ..old self, map: old map }
+  claim @has_served(remapped)
+
   @map = map
   @run_due_cues()
 }
@@ -212,6 +280,7 @@ pub fn Scheduler.release(edit self, now: ClockTime) -> List<Message<Value>> {
   frontier = @frontier(now)
   while @is_playing and @playhead_time() < frontier {
     invariant old @is_playing or identical(self, old self)
+    invariant @keeps_tempo(old self)
 
     @play_stretch(frontier)
   }
@@ -229,19 +298,32 @@ fn Scheduler.admit(edit self, pattern: Pattern<Value>) -> PartId {
 }
 
 fn Scheduler.cue(edit self, take command: Command<Value>, when: When) {
+  claim @is_settled() and @has_taken(old self, old command, when)
+
   @cues.push(Cue { command, when })
+  prove identical(@cues.without(@cues.size - 1), old @cues)
   @run_due_cues()
 }
 
 fn Scheduler.run_due_cues(edit self) {
+  claim @is_settled() and @has_served(old self)
+  claim @keeps_tempo(old self)
+
   while @cues.find_where(cue => grid.is_due(cue.when, @map, @position)) is some(index) {
     decreases @cues.size
+    invariant @keeps_tempo(old self)
+    invariant identical(self, old self) or (not (old self).is_settled() and @has_served(old self))
+    invariant identical(self, old self) or @is_settled() or every at, cue in old @cues {
+      not Scheduler { ..old self, cues: (old @cues).without(at) }.is_clear_for(cue.command)
+    }
 
     @run(@cues.remove(index).command)
   }
 }
 
 fn Scheduler.run(edit self, take command: Command<Value>) {
+  claim @has_obeyed(old self, old command)
+
   match take command {
     :launch(part) => @parts.push(part)
     :stop(id) => {
@@ -284,6 +366,7 @@ fn Scheduler.rest_until(edit self, time: Duration) {
 // Plays up to the frontier, or to the first place before it where something changes.
 fn Scheduler.play_stretch(edit self, frontier: Duration) {
   proved require @is_playing
+  claim @keeps_tempo(old self) and @is_settled()
 
   limit = @next_change() - @position
   stretch = Stretch.new(@position_heard_at, @tempo(), limit, frontier)
@@ -305,6 +388,8 @@ fn Scheduler.play_stretch(edit self, frontier: Duration) {
 }
 
 fn Scheduler.turn_loop(edit self, region: Loop) {
+  claim @keeps_tempo(old self)
+
   @move_playhead(region.start)
 
   // A command would otherwise wait forever in a loop that has no bar line, or no beat.
