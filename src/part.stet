@@ -14,6 +14,7 @@ pub type Part<Value> {
   pub readonly cursor: Beats,
   pub readonly has_begun: Bool = false,
 }
+  claim @mode is not :repeating or @cursor >= 0
 
 pub fn Part.new(
   id: PartId,
@@ -21,15 +22,34 @@ pub fn Part.new(
   mode: Mode,
   cursor: Beats = 0,
 ) -> Part<Value> {
+  proved require mode is not :repeating or cursor >= 0
   claim result.id == id and identical(result.pattern, old pattern)
   claim result.mode == mode and result.cursor == cursor
 
   Part { id, pattern, mode, cursor }
 }
 
+// Whether one of its events starts this many ticks after the playhead, if nothing intervenes.
+pub spec fn Part.plays(self, event_index: Int, offset: Int) -> Bool {
+  at = Int(@cursor) + offset
+  is_inside = match @mode {
+    :placed(length) => 0 <= at < Int(length)
+    :repeating => true
+    :once => 0 <= at < Int(@pattern.length)
+  }
+
+  is_inside
+    and 0 <= event_index < @pattern.events.size
+    and at % Int(@pattern.length) == Int(@pattern.events[event_index].at)
+}
+
 // Returns what starts in the next few beats, measured from the playhead.
 pub fn Part.upcoming(self, distance: Position) -> List<Occurrence> {
   claim every found in result { 0 <= found.at < distance }
+  claim every each: Occurrence {
+    is_due = 0 <= each.at < distance and @plays(each.event_index, Int(each.at))
+    result.count_of(each) == if is_due { 1 } else { 0 }
+  }
 
   to = match @mode {
     :placed(length) => min(@cursor + distance, length)
@@ -37,11 +57,28 @@ pub fn Part.upcoming(self, distance: Position) -> List<Occurrence> {
     :once => min(@cursor + distance, @pattern.length)
   }
 
-  patterns.occurrences(@pattern, max(@cursor, 0), to)
-    .map(found => Occurrence { ..found, at: found.at - @cursor })
+  in_pattern = patterns.occurrences(@pattern, max(@cursor, 0), to)
+  prove every each: Occurrence {
+    not (0 <= each.at < distance)
+      or in_pattern.map(found => Occurrence { ..found, at: found.at - @cursor }).count_of(each)
+        == in_pattern.count_of(Occurrence { ..each, at: each.at + @cursor })
+  }
+
+  in_pattern.map(found => Occurrence { ..found, at: found.at - @cursor })
+}
+
+// Whether it still has all the same events to come, each of them nearer by a distance.
+pub spec fn Part.has_advanced(self, was: Part<Value>, distance: Int) -> Bool {
+  @id == was.id and identical(@pattern, was.pattern) and every event_index: Int {
+    every offset: Position {
+      @plays(event_index, Int(offset)) == was.plays(event_index, Int(offset) + distance)
+    }
+  }
 }
 
 pub fn Part.advance(edit self, distance: Position) {
+  claim @has_advanced(old self, Int(distance))
+
   @has_begun = true
   @cursor += distance
   if @mode is :repeating { @cursor = @cursor % @pattern.length }
@@ -68,4 +105,10 @@ pub fn Part.follow_jump(edit self, in_song: Beats, in_bar: Beats) -> Bool {
   replace(edit @cursor, cursor) != cursor
 }
 
-pub fn Part.is_finished(self) -> Bool { @mode is :once and @cursor >= @pattern.length }
+pub fn Part.is_finished(self) -> Bool {
+  claim every event_index: Int {
+    every offset: Position { not (result and @plays(event_index, Int(offset))) }
+  }
+
+  @mode is :once and @cursor >= @pattern.length
+}
