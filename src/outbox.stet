@@ -74,6 +74,19 @@ pub spec fn is_compensated<Value>(message: Message<Value>, delays: [Delay]) -> B
     and message.send_at.micros() + delays[message.output].micros() == message.heard_at.micros()
 }
 
+pub spec fn is_start_of<Value>(
+  message: Message<Value>,
+  part: PartId,
+  event: Event<Value>,
+  heard_at: Int,
+) -> Bool {
+  message.edge is :start
+    and message.part == part
+    and message.output == event.output
+    and identical(message.value, event.value)
+    and message.heard_at.micros() == heard_at
+}
+
 // The order is by send_at, then by occurrence, and then a start before its ending.
 pub spec fn is_in_order<Value>(messages: [Message<Value>]) -> Bool {
   every later in 0..messages.size {
@@ -147,6 +160,8 @@ pub fn Outbox.start(edit self, part: PartId, event: Event<Value>, stretch: Stret
   proved require 0 <= offset < stretch.length
   proved require @is_open(nearest_microsecond(stretch.starts)) and @fits(stretch)
   claim @fits(stretch)
+  claim @starts.size == old @starts.size + 1 and (old @starts).is_prefix_of(@starts)
+  claim is_start_of(@starts[old @starts.size], part, event, stretch.microsecond_at(Int(offset)))
 
   heard_at = stretch.heard_at(offset)
   start = Message {

@@ -4,17 +4,19 @@
 // ahead of it is still in beats. Commands only act at the playhead, so they can't contradict what
 // has been released, and every output hears them at the same point in the music.
 
-part scheduler_terms
+part scheduler_lemmas, scheduler_terms
 
 import ./grid { Loop, When }
-import ./outbox { Message, Outbox, PartId, is_compensated, is_in_order, is_paired, tally }
+import ./outbox {
+  Message, Outbox, PartId, is_compensated, is_in_order, is_paired, is_start_of, tally,
+}
 import ./part { Part }
-import ./pattern { Pattern }
+import ./pattern { Event, Occurrence, Pattern }
 import ./song_map { SongMap }
 import ./stretch { Stretch }
 import ./units {
   Beats, ClockTime, Delay, FineTime, Length, Position, Tempo, end_of_timeline, nearest_microsecond,
-  stamp, to_fine,
+  stamp, tick_time, to_fine,
 }
 
 pub type Scheduler<Value: Owned + Copy> {
@@ -32,7 +34,14 @@ pub type Scheduler<Value: Owned + Copy> {
   next_part_id: PartId = 0,
   cues: List<Cue<Value>> = [],
   outbox: Outbox<Value>,
+
+  // What each of the outbox's starts was made from.
+  origins: ProofOnly<List<Origin<Value>>> = proof_only([]),
 }
+  claim @origins.size == @outbox.starts.size and every occurrence, origin in @origins {
+    is_start_of(@outbox.starts[occurrence], origin.part, origin.event, origin.heard_at)
+  }
+
   claim every pub method {
     @lookahead == old @lookahead and @outbox.delays == old @outbox.delays
   }
@@ -44,6 +53,7 @@ pub type Scheduler<Value: Owned + Copy> {
   claim every pub method except [release] {
     identical(@outbox.released, old @outbox.released)
       and @outbox.released_until == old @outbox.released_until
+      and identical(@origins, old @origins)
   }
 
   // Only time passing moves the playhead's time, so no command can make the music drift.
@@ -363,28 +373,67 @@ fn Scheduler.rest_until(edit self, time: Duration) {
   if @playhead_time() < time { @position_heard_at = to_fine(time) }
 }
 
-// Plays up to the frontier, or to the first place before it where something changes.
 fn Scheduler.play_stretch(edit self, frontier: Duration) {
   proved require @is_playing
-  claim @keeps_tempo(old self) and @is_settled()
+  claim @keeps_tempo(old self) and (@is_settled() or not (old self).is_settled())
+
+  if @position < end_of_timeline {
+    @advance(frontier)
+    @arrive()
+  }
+
+  if @position == end_of_timeline { @run(:pause) }
+}
+
+// Plays up to the frontier, or to the first place before it where something changes.
+fn Scheduler.advance(edit self, frontier: Duration) {
+  proved require @is_playing and @position < end_of_timeline
+  claim @position > old @position and @has_played(old self)
+
+  // It passes no command's line and no loop's end, and no tick that isn't needed yet.
+  claim every at: Position {
+    if old @position < at < @position { not (old self).is_interrupted_at(at) }
+  }
+
+  claim every at: Position {
+    if old @position <= at < @position { (old self).microsecond_at(Int(at)) < frontier.micros() }
+  }
 
   limit = @next_change() - @position
   stretch = Stretch.new(@position_heard_at, @tempo(), limit, frontier)
-  start_events(@parts, stretch, edit @outbox)
-  @outbox.pass(stretch)
-
-  for edit part in @parts { part.advance(stretch.length) }
-  @parts.retain(part => not part.is_finished())
-  @position += stretch.length
-  @position_heard_at = stretch.ends()
-
-  // A stretch is empty if the playhead was already at the end of the timeline.
-  if @loop_region is some(region) and @position == region.end and stretch.length > 0 {
-    @turn_loop(region)
+  spec was = self
+  prove every at in Int(@position)..=Int(@position + stretch.length) {
+    @time_at(at) == stretch.starts + stretch.tick_length * (at - Int(@position))
+  } by {
+    steady_tempo(@map, @held_tempo, @position, at)
   }
 
+  onsets = find_onsets(@parts, stretch.length)
+  spec origins = onsets.map(onset => origin_of(onset, @parts, @position, stretch))
+  proof origins_are_exact(was, onsets, stretch)
+  start_events(@parts, onsets, stretch, edit @outbox)
+  @origins = proof_only(@origins + origins)
+  @outbox.pass(stretch)
+
+  advance_parts(edit @parts, stretch.length)
+  @position += stretch.length
+  @position_heard_at = stretch.ends()
+  prove every at in Int(@position)..=Int(end_of_timeline) { @time_at(at) == was.time_at(at) } by {
+    times_add(@map, @held_tempo, Int(was.position), Int(@position), at)
+  }
+}
+
+// Turns the loop if the playhead has just reached its end, and then runs the commands that are due.
+fn Scheduler.arrive(edit self) {
+  claim @keeps_tempo(old self) and @is_settled()
+  claim if old @loop_region is some(region) and old @position == region.end {
+    not (old @cues).is_empty() or @has_obeyed(old self, :jump(region.start))
+  } else {
+    @has_served(old self)
+  }
+
+  if @loop_region is some(region) and @position == region.end { @turn_loop(region) }
   @run_due_cues()
-  if @position == end_of_timeline { @run(:pause) }
 }
 
 fn Scheduler.turn_loop(edit self, region: Loop) {
@@ -399,31 +448,96 @@ fn Scheduler.turn_loop(edit self, region: Loop) {
 }
 
 fn Scheduler.next_change(self) -> Beats {
+  claim result <= @map.next_tempo_change(@position)
+  claim result > @position or @position == end_of_timeline
+  claim every at: Position {
+    if @position < at < result { not @is_interrupted_at(at) }
+  }
+
   var next: Beats = @map.next_tempo_change(@position)
   if @loop_region is some(region) and @position < region.end { next = min(next, region.end) }
   for cue in @cues { next = min(next, grid.next_due(cue.when, @map, @position)) }
   next
 }
 
+// An event's offset from the playhead, the index of its part, and its index in that part's pattern.
+type Onset = (Beats, Int, Int)
+
 // Events start in order of time, so that they're numbered the same way wherever stretches divide.
+fn find_onsets<Value: Owned + Copy>(parts: [Part<Value>], distance: Position) -> List<Onset> {
+  claim lists_onsets(result, parts, distance)
+
+  var onsets = List<Onset>()
+  for part_index, part in parts {
+    invariant lists_onsets(onsets, parts[..part_index], distance)
+
+    spec before = onsets
+    upcoming = part.upcoming(distance)
+    for done, found in upcoming {
+      invariant every onset: Onset {
+        onsets.count_of(onset)
+          == before.count_of(onset)
+            + if onset.1 == part_index {
+              upcoming[..done].count_of(Occurrence { at: onset.0, event_index: onset.2 })
+            } else {
+              0
+            }
+      }
+
+      onsets.push((found.at, part_index, found.event_index))
+    }
+  }
+
+  onsets.sort()
+  onsets
+}
+
 fn start_events<Value: Owned + Copy>(
   parts: [Part<Value>],
+  onsets: [Onset],
   stretch: Stretch,
   edit outbox: Outbox<Value>,
 ) {
   proved require outbox.is_open(nearest_microsecond(stretch.starts)) and outbox.fits(stretch)
+  proved require every onset in onsets { is_onset(onset, parts, stretch.length) }
   claim outbox.fits(stretch)
-
-  var starts = List<(Beats, Int, Int)>()
-  for part_index, part in parts {
-    for found in part.upcoming(stretch.length) {
-      starts.push((found.at, part_index, found.event_index))
-    }
+  claim outbox.starts.size == old outbox.starts.size + onsets.size
+  claim (old outbox.starts).is_prefix_of(outbox.starts)
+  claim every index, onset in onsets {
+    origin = origin_of(onset, parts, 0, stretch)
+    is_start_of(
+      outbox.starts[old outbox.starts.size + index],
+      origin.part,
+      origin.event,
+      origin.heard_at,
+    )
   }
 
-  starts.sort()
-  for (offset, part_index, event_index) in starts {
+  for done, (offset, part_index, event_index) in onsets {
+    invariant outbox.starts.size == old outbox.starts.size + done
+    invariant (old outbox.starts).is_prefix_of(outbox.starts)
+    invariant every index, onset in onsets[..done] {
+      origin = origin_of(onset, parts, 0, stretch)
+      is_start_of(
+        outbox.starts[old outbox.starts.size + index],
+        origin.part,
+        origin.event,
+        origin.heard_at,
+      )
+    }
+
     part = parts[part_index]
     outbox.start(part.id, part.pattern.events[event_index], stretch, offset)
   }
+}
+
+fn advance_parts<Value: Owned + Copy>(edit parts: List<Part<Value>>, distance: Position) {
+  claim every origin: Origin<Value> {
+    every offset: Position {
+      sources(parts, origin, Int(offset)) == sources(old parts, origin, Int(offset) + Int(distance))
+    }
+  }
+
+  for edit part in parts { part.advance(distance) }
+  parts.retain(part => not part.is_finished())
 }

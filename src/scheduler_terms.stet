@@ -73,3 +73,101 @@ spec fn Scheduler.has_served(self, was: Scheduler<Value>) -> Bool {
     not rest.is_clear_for(cue.command) or @has_obeyed(rest, cue.command)
   }
 }
+
+// One time that an event is played: whose it is, the tick of the song that it's on, and the
+// microsecond at which it's heard.
+spec data Origin<Value> {
+  part: PartId,
+  event_index: Int,
+  event: Event<Value>,
+  position: Int,
+  heard_at: Int,
+}
+
+// Whether the playhead has played straight on from where it was. Each event that it has passed has
+// been started once, nothing else has, and the rest are still to come at the same times.
+spec fn Scheduler.has_played(self, was: Scheduler<Value>) -> Bool {
+  @is_playing
+    and @position >= was.position
+    and @position_heard_at == was.time_at(Int(@position))
+    and identical(@cues, was.cues)
+    and @held_tempo == was.held_tempo
+    and every origin: Origin<Value> {
+      is_passed = origin.position < Int(@position)
+      @origins.count_of(origin)
+          == was.origins.count_of(origin) + (if is_passed { was.to_come(origin) } else { 0 })
+        and (is_passed or @to_come(origin) == was.to_come(origin))
+    }
+}
+
+// How many times an event is to be started just there and then, if nothing interrupts the song.
+spec fn Scheduler.to_come(self, origin: Origin<Value>) -> Int {
+  is_ahead = Int(@position) <= origin.position <= Int(end_of_timeline)
+  if not is_ahead or origin.heard_at != @microsecond_at(origin.position) { return 0 }
+  sources(@parts, origin, origin.position - Int(@position))
+}
+
+spec fn sources<Value>(parts: [Part<Value>], origin: Origin<Value>, offset: Int) -> Int {
+  parts.count(part => is_source(part, origin, offset))
+}
+
+spec fn is_source<Value>(part: Part<Value>, origin: Origin<Value>, offset: Int) -> Bool {
+  part.id == origin.part
+    and part.plays(origin.event_index, offset)
+    and identical(part.pattern.events[origin.event_index], origin.event)
+}
+
+spec fn Scheduler.is_interrupted_at(self, at: Position) -> Bool {
+  at == end_of_timeline
+    or (@loop_region is some(region) and at == region.end)
+    or @cues.any(cue => grid.is_due(cue.when, @map, at))
+}
+
+// When a tick ahead will be heard, if nothing interrupts the song.
+spec fn Scheduler.time_at(self, position: Int) -> Int {
+  @position_heard_at + time_between(@map, @held_tempo, Int(@position), position)
+}
+
+spec fn Scheduler.microsecond_at(self, position: Int) -> Int {
+  nearest_microsecond(@time_at(position))
+}
+
+// Adds up the ticks one at a time, each at its own tempo.
+spec fn time_between(map: SongMap, held: Tempo?, from: Int, to: Int) -> Int {
+  decreases to - from
+
+  last = to - 1
+  if not (0 <= from <= last <= Int(end_of_timeline)) { return 0 }
+  time_between(map, held, from, last) + tick_time(held else map.tempo_at(Beats(last)))
+}
+
+spec fn is_onset<Value>(onset: Onset, parts: [Part<Value>], distance: Position) -> Bool {
+  (offset, part_index, event_index) = onset
+  0 <= offset < distance
+    and 0 <= part_index < parts.size
+    and parts[part_index].plays(event_index, Int(offset))
+}
+
+spec fn lists_onsets<Value>(onsets: [Onset], parts: [Part<Value>], distance: Position) -> Bool {
+  every onset: Onset {
+    onsets.count_of(onset) == if is_onset(onset, parts, distance) { 1 } else { 0 }
+  }
+}
+
+spec fn origin_of<Value>(
+  onset: Onset,
+  parts: [Part<Value>],
+  from: Position,
+  stretch: Stretch,
+) -> Origin<Value> {
+  require is_onset(onset, parts, stretch.length)
+
+  (offset, part_index, event_index) = onset
+  Origin {
+    part: parts[part_index].id,
+    event_index,
+    event: parts[part_index].pattern.events[event_index],
+    position: Int(from) + Int(offset),
+    heard_at: stretch.microsecond_at(Int(offset)),
+  }
+}
