@@ -52,6 +52,7 @@ pub type Outbox<Value: Owned + Copy> {
   }
 
   // Each message agrees with its occurrence's start.
+  claim every occurrence, start in @starts { start.occurrence == occurrence }
   claim every message in @released { agrees(message, @starts) }
   claim every message in @waiting { agrees(message, @starts) }
   claim every note in @sounding { note.start.edge is :start and agrees(note.start, @starts) }
@@ -224,6 +225,10 @@ pub fn Outbox.release(edit self, horizon: Duration) -> List<Message<Value>> {
   claim identical(@released, old @released + result)
   claim @released_until == max(old @released_until, horizon)
   claim is_paired(@released)
+  claim every start in @starts {
+    @released.any(message => identical(message, start)) == (start.send_at < @released_until)
+  }
+
   claim every last: Int { not (old self).is_behind(last) or @is_behind(last) }
   claim every message in result {
     old @released_until <= message.send_at < horizon and is_compensated(message, @delays)
@@ -237,6 +242,7 @@ pub fn Outbox.release(edit self, horizon: Duration) -> List<Message<Value>> {
   @released = proof_only(@released + due)
   @released_until = proof_only(max(@released_until, horizon))
   proof endings_follow_starts(self)
+  proof starts_are_released(self)
   due
 }
 
@@ -270,5 +276,16 @@ proof fn endings_follow_starts<Value: Owned + Copy>(outbox: Outbox<Value>) {
   } by {
     prove tally(outbox.waiting, :start, message.occurrence) == 0
     prove tally(released, :start, message.occurrence) == 1
+  }
+}
+
+proof fn starts_are_released<Value: Owned + Copy>(outbox: Outbox<Value>) {
+  claim every start in outbox.starts {
+    outbox.released.any(message => identical(message, start))
+      == (start.send_at < outbox.released_until)
+  } by {
+    prove tally(outbox.released, :start, start.occurrence)
+        + tally(outbox.waiting, :start, start.occurrence)
+      == 1
   }
 }

@@ -280,6 +280,20 @@ pub fn Scheduler.release(edit self, now: ClockTime) -> List<Message<Value>> {
   // sooner, and has the same part, output and value.
   claim is_in_order(@outbox.released) and is_paired(@outbox.released)
 
+  // The playhead gets as far as any output needs, and each start is released with its window.
+  spec needed = (now + old @lookahead + old @outbox.longest_delay).micros()
+  claim nearest_microsecond(@position_heard_at) >= needed
+  claim every start in @outbox.starts {
+    @outbox.released.any(message => identical(message, start))
+      == (start.send_at < @outbox.released_until)
+  }
+
+  // Unless something interrupts the song on the way there, it starts just the events that it
+  // passes.
+  claim every until: Position {
+    if (old self).runs_on_to(until, needed) { @position <= until and @has_played(old self) }
+  }
+
   // While it's paused, nothing later is added, and it's idle once the window passes what was left.
   claim every last: Int {
     if not old @is_playing and (old @outbox).is_behind(last) {
@@ -291,8 +305,19 @@ pub fn Scheduler.release(edit self, now: ClockTime) -> List<Message<Value>> {
   while @is_playing and @playhead_time() < frontier {
     invariant old @is_playing or identical(self, old self)
     invariant @keeps_tempo(old self)
+    invariant every until: Position {
+      if (old self).runs_on_to(until, needed) { @position <= until and @has_played(old self) }
+    }
 
+    spec before = self
     @play_stretch(frontier)
+    prove every until: Position {
+      if (old self).runs_on_to(until, needed) { @position <= until and @has_played(old self) }
+    } by {
+      times_add(@map, before.held_tempo, Int(old @position), Int(before.position), Int(until))
+      prove before.runs_on_to(until, needed)
+      plays_on(old self, before, self)
+    }
   }
 
   @rest_until(frontier)
@@ -376,6 +401,11 @@ fn Scheduler.rest_until(edit self, time: Duration) {
 fn Scheduler.play_stretch(edit self, frontier: Duration) {
   proved require @is_playing
   claim @keeps_tempo(old self) and (@is_settled() or not (old self).is_settled())
+  claim every until: Position {
+    if (old self).runs_on_to(until, frontier.micros()) {
+      @position <= until and @has_played(old self)
+    }
+  }
 
   if @position < end_of_timeline {
     @advance(frontier)

@@ -21,6 +21,24 @@ proof fn times_add(map: SongMap, held: Tempo?, from: Int, middle: Int, to: Int) 
   if to > middle { times_add(map, held, from, middle, to - 1) }
 }
 
+proof fn plays_on<Value: Owned + Copy>(
+  first: Scheduler<Value>,
+  second: Scheduler<Value>,
+  third: Scheduler<Value>,
+) {
+  require second.has_played(first) and third.has_played(second)
+  require identical(first.map, second.map)
+  claim third.has_played(first)
+
+  times_add(
+    first.map,
+    first.held_tempo,
+    Int(first.position),
+    Int(second.position),
+    Int(third.position),
+  )
+}
+
 // A stretch's onsets give each origin in it once for each part that plays it, and give no other.
 proof fn origins_are_exact<Value: Owned + Copy>(
   song: Scheduler<Value>,

@@ -117,9 +117,17 @@ spec fn is_source<Value>(part: Part<Value>, origin: Origin<Value>, offset: Int) 
     and identical(part.pattern.events[origin.event_index], origin.event)
 }
 
+// Whether it's playing, and nothing interrupts it up to a position that's heard no sooner than a
+// time.
+spec fn Scheduler.runs_on_to(self, until: Position, heard_at: Int) -> Bool {
+  @is_playing
+    and @position <= until < end_of_timeline
+    and @microsecond_at(Int(until)) >= heard_at
+    and every at: Position { not (@position < at <= until and @is_interrupted_at(at)) }
+}
+
 spec fn Scheduler.is_interrupted_at(self, at: Position) -> Bool {
-  at == end_of_timeline
-    or (@loop_region is some(region) and at == region.end)
+  (@loop_region is some(region) and at == region.end)
     or @cues.any(cue => grid.is_due(cue.when, @map, at))
 }
 
