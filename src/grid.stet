@@ -33,5 +33,7 @@ pub fn next_due(when: When, map: SongMap, position: Position) -> Beats {
 pub data Loop { start: Position, end: Position } where start < end
 
 pub fn is_ever_due(when: When, map: SongMap, region: Loop) -> Bool {
+  claim result == any at: Position { region.start <= at < region.end and is_due(when, map, at) }
+
   is_due(when, map, region.start) or next_due(when, map, region.start) < region.end
 }

@@ -456,6 +456,7 @@ fn Scheduler.advance(edit self, frontier: Duration) {
 // Turns the loop if the playhead has just reached its end, and then runs the commands that are due.
 fn Scheduler.arrive(edit self) {
   claim @keeps_tempo(old self) and @is_settled()
+  claim @position_heard_at == old @position_heard_at
   claim if old @loop_region is some(region) and old @position == region.end {
     not (old @cues).is_empty() or @has_obeyed(old self, :jump(region.start))
   } else {
@@ -468,6 +469,11 @@ fn Scheduler.arrive(edit self) {
 
 fn Scheduler.turn_loop(edit self, region: Loop) {
   claim @keeps_tempo(old self)
+  claim @cues.size == old @cues.size and every index, cue in @cues {
+    was = (old @cues)[index]
+    identical(cue.command, was.command)
+      and cue.when == if grid.is_ever_due(was.when, @map, region) { was.when } else { :now }
+  }
 
   @move_playhead(region.start)
 
