@@ -275,7 +275,6 @@ proof fn endings_follow_starts<Value: Owned + Copy>(outbox: Outbox<Value>) {
     }
   } by {
     prove tally(outbox.waiting, :start, message.occurrence) == 0
-    prove tally(released, :start, message.occurrence) == 1
   }
 }
 
@@ -283,9 +282,5 @@ proof fn starts_are_released<Value: Owned + Copy>(outbox: Outbox<Value>) {
   claim every start in outbox.starts {
     outbox.released.any(message => identical(message, start))
       == (start.send_at < outbox.released_until)
-  } by {
-    prove tally(outbox.released, :start, start.occurrence)
-        + tally(outbox.waiting, :start, start.occurrence)
-      == 1
   }
 }

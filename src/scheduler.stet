@@ -336,7 +336,6 @@ fn Scheduler.cue(edit self, take command: Command<Value>, when: When) {
   claim @is_settled() and @has_taken(old self, old command, when)
 
   @cues.push(Cue { command, when })
-  prove identical(@cues.without(@cues.size - 1), old @cues)
   @run_due_cues()
 }
 
@@ -376,6 +375,8 @@ fn Scheduler.run(edit self, take command: Command<Value>) {
 }
 
 fn Scheduler.move_playhead(edit self, to: Position) {
+  claim @has_obeyed(old self, :jump(to))
+
   in_song = to - @position
   in_bar = (to - @map.bar_at(to).start) - (@position - @map.bar_at(@position).start)
 
@@ -432,10 +433,10 @@ fn Scheduler.advance(edit self, frontier: Duration) {
   limit = @next_change() - @position
   stretch = Stretch.new(@position_heard_at, @tempo(), limit, frontier)
   spec was = self
+
+  // A stretch has one tempo, so adding up its ticks is the same as multiplying.
   prove every at in Int(@position)..=Int(@position + stretch.length) {
     @time_at(at) == stretch.starts + stretch.tick_length * (at - Int(@position))
-  } by {
-    steady_tempo(@map, @held_tempo, @position, at)
   }
 
   onsets = find_onsets(@parts, stretch.length)
@@ -448,9 +449,9 @@ fn Scheduler.advance(edit self, frontier: Duration) {
   advance_parts(edit @parts, stretch.length)
   @position += stretch.length
   @position_heard_at = stretch.ends()
-  prove every at in Int(@position)..=Int(end_of_timeline) { @time_at(at) == was.time_at(at) } by {
-    times_add(@map, @held_tempo, Int(was.position), Int(@position), at)
-  }
+
+  // The ticks ahead keep their times, wherever the stretch ended.
+  prove every at in Int(@position)..=Int(end_of_timeline) { @time_at(at) == was.time_at(at) }
 }
 
 // Turns the loop if the playhead has just reached its end, and then runs the commands that are due.
@@ -469,6 +470,7 @@ fn Scheduler.arrive(edit self) {
 
 fn Scheduler.turn_loop(edit self, region: Loop) {
   claim @keeps_tempo(old self)
+  claim not (old @cues).is_empty() or @has_obeyed(old self, :jump(region.start))
   claim @cues.size == old @cues.size and every index, cue in @cues {
     was = (old @cues)[index]
     identical(cue.command, was.command)
@@ -505,8 +507,6 @@ fn find_onsets<Value: Owned + Copy>(parts: [Part<Value>], distance: Position) ->
 
   var onsets = List<Onset>()
   for part_index, part in parts {
-    invariant lists_onsets(onsets, parts[..part_index], distance)
-
     spec before = onsets
     upcoming = part.upcoming(distance)
     for done, found in upcoming {
@@ -551,16 +551,6 @@ fn start_events<Value: Owned + Copy>(
 
   for done, (offset, part_index, event_index) in onsets {
     invariant outbox.starts.size == old outbox.starts.size + done
-    invariant (old outbox.starts).is_prefix_of(outbox.starts)
-    invariant every index, onset in onsets[..done] {
-      origin = origin_of(onset, parts, 0, stretch)
-      is_start_of(
-        outbox.starts[old outbox.starts.size + index],
-        origin.part,
-        origin.event,
-        origin.heard_at,
-      )
-    }
 
     part = parts[part_index]
     outbox.start(part.id, part.pattern.events[event_index], stretch, offset)

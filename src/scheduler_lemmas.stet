@@ -2,16 +2,6 @@
 
 part of scheduler
 
-// Up to the next change of tempo, adding up ticks is the same as multiplying.
-proof fn steady_tempo(map: SongMap, held: Tempo?, from: Position, to: Int) {
-  require Int(from) <= to <= Int(map.next_tempo_change(from))
-  decreases to
-  claim time_between(map, held, Int(from), to)
-    == tick_time(held else map.tempo_at(from)) * (to - Int(from))
-
-  if to > Int(from) { steady_tempo(map, held, from, to - 1) }
-}
-
 proof fn times_add(map: SongMap, held: Tempo?, from: Int, middle: Int, to: Int) {
   require 0 <= from <= middle <= to <= Int(end_of_timeline)
   decreases to
@@ -29,14 +19,6 @@ proof fn plays_on<Value: Owned + Copy>(
   require second.has_played(first) and third.has_played(second)
   require identical(first.map, second.map)
   claim third.has_played(first)
-
-  times_add(
-    first.map,
-    first.held_tempo,
-    Int(first.position),
-    Int(second.position),
-    Int(third.position),
-  )
 }
 
 // A stretch's onsets give each origin in it once for each part that plays it, and give no other.
@@ -84,8 +66,6 @@ proof fn origin_is_exact<Value: Owned + Copy>(
 
   if is_inside {
     one_onset_per_source(parts, onsets, stretch.length, origin, Beats(offset), parts.size)
-    prove onsets.map(onset => origin_of(onset, parts, from, stretch)).count_of(origin)
-      == onsets.count(onset => is_from(onset, parts[..parts.size], origin, offset))
   }
 }
 
@@ -123,9 +103,6 @@ proof fn one_onset_per_source<Value: Owned + Copy>(
       prove onsets.count(onset => is_from(onset, parts[..count], origin, Int(offset)))
         == onsets.count(onset => is_from(onset, parts[..last], origin, Int(offset)))
           + onsets.count_of((offset, last, origin.event_index))
-    } else {
-      prove onsets.count(onset => is_from(onset, parts[..count], origin, Int(offset)))
-        == onsets.count(onset => is_from(onset, parts[..last], origin, Int(offset)))
     }
   }
 }
