@@ -163,6 +163,10 @@ pub fn Outbox.start(edit self, part: PartId, event: Event<Value>, stretch: Stret
   claim @fits(stretch)
   claim @starts.size == old @starts.size + 1 and (old @starts).is_prefix_of(@starts)
   claim is_start_of(@starts[old @starts.size], part, event, stretch.microsecond_at(Int(offset)))
+  claim identical(
+    @sounding,
+    old @sounding + [Note { start: @starts[old @starts.size], remaining: offset + event.duration }],
+  )
 
   heard_at = stretch.heard_at(offset)
   start = Message {
@@ -185,6 +189,19 @@ pub fn Outbox.start(edit self, part: PartId, event: Event<Value>, stretch: Stret
 pub fn Outbox.pass(edit self, stretch: Stretch) {
   proved require @is_open(nearest_microsecond(stretch.starts)) and @fits(stretch)
   claim @is_behind(stretch.microsecond_at(Int(stretch.length)))
+  claim identical(
+    @sounding,
+    (old @sounding)
+      .filter(note => note.remaining >= stretch.length)
+      .map(note => Note { ..note, remaining: note.remaining - stretch.length }),
+  )
+  claim every note in old @sounding {
+    note.remaining >= stretch.length or any message in @waiting {
+      message.edge is :end
+        and message.occurrence == note.start.occurrence
+        and message.heard_at.micros() == stretch.microsecond_at(Int(note.remaining))
+    }
+  }
 
   spec notes = @sounding
   for index, note in take @sounding.take() {
