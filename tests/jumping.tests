@@ -46,6 +46,14 @@ test "a pattern that's launched along with a jump starts from its beginning" {
   expect starts(song.release(4s)) == "a@2 b@3"
 }
 
+test "a pattern that's launched for the bar is in step with it after a jump, even before playing" {
+  var song = plain_scheduler()
+  song.launch(letters("abcd"), :next_bar)
+  song.jump(beats(5), :now)
+  song.play(0s)
+  expect starts(song.release(4s)) == "b@0 c@1 d@2 a@3"
+}
+
 test "a pattern that's launched once isn't replayed by a jump" {
   var song = plain_scheduler()
   song.launch_once(letters("abc"), :now)

@@ -30,6 +30,17 @@ test "the next bar is the next that's played, or the turn if the loop has none" 
   expect starts(song.release(1m)) == expected
 }
 
+test "a pattern that's launched at the turn of a loop with no bar line is in step with the bar" {
+  var song = plain_scheduler()
+  song.set_loop(beats(2), beats(4))
+  song.play(0s)
+  _ = song.release(2.5s)
+  song.launch(letters("abcd"), :next_bar)
+  expect starts(song.release(4.5s)) == "c@4"
+  song.clear_loop()
+  expect starts(song.release(8s)) == "d@5 a@6 b@7"
+}
+
 test "a jump to the loop's end leaves the loop" {
   var song = plain_scheduler()
   song.place(letters("abcde"), at: 0)
