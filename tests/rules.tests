@@ -1,8 +1,8 @@
 // Checks the rules in NOTES.md from the caller's side, in sessions where anything can happen.
 
-import downbeat { Message }
+import downbeat { Beats, Event, Message, Pattern, beats }
 import random
-import ./session as sessions { Driver, Session }
+import ./session as sessions { Chart, Driver, Riff, Session, Step }
 
 test "extra calls change nothing about what's released" (seed: u64) {
   session = Session.new(seed, is_on_grid: false)
@@ -57,4 +57,37 @@ test "messages come in order, in their own window, and early by their output's d
       released_until = max(released_until, driver.now + session.lookahead)
     }
   }
+}
+
+// Has one event, at its beginning. Its value is its length, negated to tell it from a random
+// riff's.
+fn click(length: Beats) -> Riff {
+  Riff { length, events: [Event { at: 0, duration: 0, output: 0, value: -Int(length) }] }
+}
+
+test "a click that's launched for the beat or the bar only sounds with the song's own" (seed: u64) {
+  bar = beats(each(3, 4))
+  var session = Session.new(seed, is_on_grid: each(true, false))
+  session.chart.bar_lengths = [(0, bar)]
+
+  var driver = Driver.new(session), starts = List<Message<Int>>()
+  metronomes = [click(beats(1)), click(bar)].map(riff => {
+    driver.song.place(Pattern.new(riff.length, riff.events), at: 0, length: beats(1_000_000))
+  })
+
+  for drawn in session.steps {
+    step: Step = match drawn {
+      :launch(_, :next_beat) => :launch(click(beats(1)), :next_beat)
+      :launch(_, :next_bar) => :launch(click(bar), :next_bar)
+      :set_map(chart) => :set_map(Chart { ..chart, bar_lengths: [(0, bar)] })
+      else => drawn
+    }
+
+    starts += driver.run(step).filter(message => message.edge is :start and message.value < 0)
+  }
+
+  lines = Set.of(
+    starts.filter(start => metronomes.has(start.part)).map(start => (start.value, start.heard_at))
+  )
+  for start in starts { expect lines.has((start.value, start.heard_at)) }
 }
