@@ -1,7 +1,7 @@
 // The lines of the song's grid that a command can wait for.
 
 import ./song_map { SongMap }
-import ./units { Beats, Position }
+import ./units { Beats, Position, one_beat }
 
 // Each counts from the playhead, so a beat or a bar that has begun to be released is too late, and
 // one that the playhead is exactly on isn't.
@@ -26,6 +26,20 @@ pub fn next_due(when: When, map: SongMap, position: Position) -> Beats {
     :now => position + 1
     :next_beat => map.next_beat(position)
     :next_bar => map.bar_at(position).end
+  }
+}
+
+// Returns the latest position up to this one that's due.
+pub fn last_due(when: When, map: SongMap, position: Position) -> Beats {
+  claim 0 <= result <= position
+  claim every at: Position {
+    if result <= at <= position { is_due(when, map, at) == (at == result) }
+  }
+
+  match when {
+    :now => position
+    :next_beat => position - (position - map.bar_at(position).start) % one_beat
+    :next_bar => map.bar_at(position).start
   }
 }
 

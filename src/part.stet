@@ -1,10 +1,13 @@
 // A pattern that has been handed to the scheduler, and how far through it the playhead is.
 
+import ./grid { When }
 import ./outbox { PartId }
 import ./pattern as patterns { Occurrence, Pattern }
+import ./song_map { SongMap }
 import ./units { Beats, Length, Position }
 
-pub type Mode = placed(Length) | repeating | once
+// A repeating part has the line that it was launched for.
+pub type Mode = placed(Length) | repeating(When) | once
 
 // The cursor counts from the start of the pattern, and is negative before that.
 pub type Part<Value> {
@@ -14,7 +17,7 @@ pub type Part<Value> {
   pub readonly cursor: Beats,
   pub readonly has_begun: Bool = false,
 }
-  claim @mode is not :repeating or @cursor >= 0
+  claim @mode is not :repeating(_) or @cursor >= 0
 
 pub fn Part.new(
   id: PartId,
@@ -22,7 +25,7 @@ pub fn Part.new(
   mode: Mode,
   cursor: Beats = 0,
 ) -> Part<Value> {
-  proved require mode is not :repeating or cursor >= 0
+  proved require mode is not :repeating(_) or cursor >= 0
   claim result.id == id and identical(result.pattern, old pattern)
   claim result.mode == mode and result.cursor == cursor
 
@@ -34,7 +37,7 @@ pub spec fn Part.plays(self, event_index: Int, offset: Int) -> Bool {
   at = Int(@cursor) + offset
   is_inside = match @mode {
     :placed(length) => 0 <= at < Int(length)
-    :repeating => true
+    :repeating(_) => true
     :once => 0 <= at < Int(@pattern.length)
   }
 
@@ -53,7 +56,7 @@ pub fn Part.upcoming(self, distance: Position) -> List<Occurrence> {
 
   to = match @mode {
     :placed(length) => min(@cursor + distance, length)
-    :repeating => @cursor + distance
+    :repeating(_) => @cursor + distance
     :once => min(@cursor + distance, @pattern.length)
   }
 
@@ -81,14 +84,40 @@ pub fn Part.advance(edit self, distance: Position) {
 
   @has_begun = true
   @cursor += distance
-  if @mode is :repeating { @cursor = @cursor % @pattern.length }
+  if @mode is :repeating(_) { @cursor = @cursor % @pattern.length }
+}
+
+// Whether this is the same part, and if it repeats and has yet to play, counts from the latest line
+// of the kind that it was launched for.
+pub spec fn Part.has_lined_up(self, was: Part<Value>, map: SongMap, position: Position) -> Bool {
+  identical(self, Part { ..was, cursor: @cursor }) and match @mode {
+    :repeating(line) if not @has_begun =>
+      @cursor == (position - grid.last_due(line, map, position)) % @pattern.length
+    else => @cursor == was.cursor
+  }
+}
+
+// A jump or a loop's turn can leave the playhead off a repeating part's line before that has begun.
+// It then comes in partway through, since from its beginning it would be out of step for good.
+pub fn Part.line_up(edit self, map: SongMap, position: Position) {
+  claim @has_lined_up(old self, map, position)
+
+  if @mode is :repeating(line) and not @has_begun {
+    @cursor = (position - grid.last_due(line, map, position)) % @pattern.length
+  }
 }
 
 // Whether this is the same part as before a jump, and has moved with the song if it was placed.
-pub spec fn Part.has_followed(self, was: Part<Value>, in_song: Int) -> Bool {
+pub spec fn Part.has_followed(
+  self,
+  was: Part<Value>,
+  map: SongMap,
+  from: Position,
+  to: Position,
+) -> Bool {
   identical(self, Part { ..was, cursor: @cursor }) and match @mode {
-    :placed(_) => Int(@cursor) == Int(was.cursor) + in_song
-    :repeating => @has_begun or @cursor == was.cursor
+    :placed(_) => Int(@cursor) == Int(was.cursor) + Int(to) - Int(from)
+    :repeating(_) => @has_begun or @has_lined_up(was, map, to)
     :once => @cursor == was.cursor
   }
 }
@@ -98,8 +127,8 @@ pub spec fn Part.has_followed(self, was: Part<Value>, in_song: Int) -> Bool {
 pub fn Part.follow_jump(edit self, in_song: Beats, in_bar: Beats) -> Bool {
   cursor = match @mode {
     :placed(_) => @cursor + in_song
-    :repeating if @has_begun => Beats(Int(@cursor + in_bar).floor_mod(Int(@pattern.length)))
-    :repeating | :once => @cursor
+    :repeating(_) if @has_begun => Beats(Int(@cursor + in_bar).floor_mod(Int(@pattern.length)))
+    :repeating(_) | :once => @cursor
   }
 
   replace(edit @cursor, cursor) != cursor

@@ -127,16 +127,18 @@ pub fn Scheduler.place(
   id
 }
 
-// Starts a pattern from its beginning, and repeats it until it's stopped.
+// Starts a pattern from its beginning, and repeats it until it's stopped. If a jump or a loop's
+// turn makes it start off the beat or bar that it's for, it comes in partway through, in step with
+// that.
 pub fn Scheduler.launch(edit self, take pattern: Pattern<Value>, when: When) -> ignorable PartId
     fails UnknownOutput {
   claim fails == @lacks_output(old pattern)
   claim if succeeds {
-    @has_taken(old self, :launch(Part.new(result, old pattern, :repeating)), when)
+    @has_taken(old self, :launch(Part.new(result, old pattern, :repeating(when))), when)
   }
 
   id = @admit(pattern)
-  @cue(:launch(Part.new(id, pattern, :repeating)), when)
+  @cue(:launch(Part.new(id, pattern, :repeating(when))), when)
   id
 }
 
@@ -359,7 +361,11 @@ fn Scheduler.run(edit self, take command: Command<Value>) {
   claim @has_obeyed(old self, old command)
 
   match take command {
-    :launch(part) => @parts.push(part)
+    :launch(part) => {
+      var launched = part
+      launched.line_up(@map, @position)
+      @parts.push(launched)
+    }
     :stop(id) => {
       @parts.retain(part => part.id != id)
       @cues.retain(cue => not (cue.command is :launch(part) and part.id == id))
@@ -383,6 +389,7 @@ fn Scheduler.move_playhead(edit self, to: Position) {
   var moved = Set<PartId>()
   for edit part in @parts {
     if part.follow_jump(in_song, in_bar) { moved.add(part.id) }
+    part.line_up(@map, to)
   }
 
   @outbox.cut(moved, @playhead_time())

@@ -37,11 +37,13 @@ spec fn Scheduler.has_obeyed(self, was: Scheduler<Value>, command: Command<Value
       },
     )
     and match command {
-      :launch(part) => identical(@parts, was.parts + [part])
+      :launch(part) => @parts.last() is some(launched)
+        and identical(@parts, was.parts + [launched])
+        and launched.has_lined_up(part, was.map, was.position)
       :stop(id) =>
         identical(@parts, was.parts.filter(part => part.id != id)) and not @outbox.is_sounding(id)
       :jump(to) => @parts.size == was.parts.size and every index, part in @parts {
-        part.has_followed(was.parts[index], Int(to) - Int(was.position))
+        part.has_followed(was.parts[index], was.map, was.position, to)
       }
       :pause | :hold_tempo(_) => identical(@parts, was.parts)
     }

@@ -17,7 +17,7 @@ test "each call releases just what a step sequencer would" (seed: u64) {
   }
 }
 
-type Kind = placed(Beats, Beats) | repeating | once
+type Kind = placed(Beats, Beats) | repeating(When) | once
 data Track { id: Int, riff: Riff, kind: Kind, played: Beats = 0, skipped: Beats = 0 }
 data Held { start: Message<Int>, left: Beats }
 data Request { step: Step, when: When, track: Int }
@@ -116,7 +116,8 @@ fn Model.play_tick(edit self) {
 fn Model.distance_to(self, track: Track, event: Event<Int>, at_least: Beats) -> Beats? {
   (here, end): (Beats, Beats?) = match track.kind {
     :placed(from, length) => (@position - from, length)
-    :repeating => (Beats(Int(track.played + track.skipped).floor_mod(Int(track.riff.length))), none)
+    :repeating(_) =>
+      (Beats(Int(track.played + track.skipped).floor_mod(Int(track.riff.length))), none)
     :once => (track.played, track.riff.length)
   }
 
@@ -193,7 +194,10 @@ fn Model.grant_requests(edit self) {
     match step {
       :place(riff, at, length) =>
         @tracks.push(Track { id, riff, kind: :placed(at, length else riff.length) })
-      :launch(riff, _) => @tracks.push(Track { id, riff, kind: :repeating })
+      :launch(riff, when) => {
+        skipped = @past_line(when, @position)
+        @tracks.push(Track { id, riff, kind: :repeating(when), skipped })
+      }
       :launch_once(riff, _) => @tracks.push(Track { id, riff, kind: :once })
       :stop(_, _) => {
         @tracks.retain(track => track.id != id)
@@ -217,9 +221,15 @@ fn Model.grant_requests(edit self) {
 fn Model.jump(edit self, to: Beats) {
   skipped = @place_in_bar(to) - @place_in_bar(@position)
   var broken = List<PartId>()
+  for index in 0..@tracks.size {
+    if @tracks[index].kind is :repeating(when) and @tracks[index].played == 0 {
+      @tracks[index].skipped = @past_line(when, to)
+    }
+  }
+
   for edit track in @tracks {
     if track.kind is :placed(_, _) and to != @position { broken.push(PartId(track.id)) }
-    if track.kind is :repeating and track.played > 0 and skipped % track.riff.length != 0 {
+    if track.kind is :repeating(_) and track.played > 0 and skipped % track.riff.length != 0 {
       track.skipped += skipped
       broken.push(PartId(track.id))
     }
@@ -255,11 +265,13 @@ fn Model.end_notes(edit self, should_end: fn(Held) -> Bool) {
   @held.retain(held => not should_end(held))
 }
 
-fn Model.is_on(self, when: When, position: Beats) -> Bool {
+fn Model.is_on(self, when: When, position: Beats) -> Bool { @past_line(when, position) == 0 }
+
+fn Model.past_line(self, when: When, position: Beats) -> Beats {
   match when {
-    :now => true
-    :next_beat => @place_in_bar(position) % beats(1) == 0
-    :next_bar => @place_in_bar(position) == 0
+    :now => 0
+    :next_beat => @place_in_bar(position) % beats(1)
+    :next_bar => @place_in_bar(position)
   }
 }
 
