@@ -51,6 +51,16 @@ test "a jump to the loop's end leaves the loop" {
   expect starts(song.release(1m)) == "d@7 e@8"
 }
 
+test "after a jump out of a loop with no bar line, a command waits for the bar again" {
+  var song = plain_scheduler()
+  song.set_loop(beats(1), beats(3))
+  song.play(0s)
+  _ = song.release(2.5s)
+  song.jump(beats(9), :next_beat)
+  song.launch_once(letters("a"), :next_bar)
+  expect starts(song.release(1m)) == "a@6"
+}
+
 test "an empty loop is refused, and the old one stays" {
   var song = plain_scheduler()
   song.set_loop(0, beats(4))
