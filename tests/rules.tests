@@ -1,7 +1,8 @@
 // Checks the rules in NOTES.md from the caller's side, in sessions where anything can happen.
 
-import downbeat { Beats, Event, Message, Pattern, beats }
+import downbeat { Beats, Event, Message, Pattern, When, beats }
 import random
+import ./helpers { plain_scheduler }
 import ./session as sessions { Chart, Driver, Riff, Session, Step }
 
 test "extra calls change nothing about what's released" (seed: u64) {
@@ -90,4 +91,23 @@ test "a click that's launched for the beat or the bar only sounds with the song'
     starts.filter(start => metronomes.has(start.part)).map(start => (start.value, start.heard_at))
   )
   for start in starts { expect lines.has((start.value, start.heard_at)) }
+}
+
+test "a command misses its line only at the turn of a loop that has none" {
+  half_beat = beats(1, 2)
+  start = half_beat * each(0..8)
+  end = start + half_beat * each(1, 2, 5)
+  (when, spacing) = each((When.next_beat, beats(1)), (When.next_bar, beats(4)))
+
+  var song = plain_scheduler()
+  song.set_loop(start, end)
+  song.jump(end - beats(1, 4), :now)
+  song.play(0s)
+  song.jump(half_beat * each(0, 3, 16, 18, 19), each(When.all))
+  song.pause(when)
+  _ = song.release(1m)
+
+  has_line = start % spacing == 0 or start - start % spacing + spacing < end
+  expect not song.is_playing
+  expect song.position % spacing == 0 or (song.position == start and not has_line)
 }
