@@ -30,10 +30,11 @@
   another starts is ended first, and an event with no duration starts and then ends.
 - Commands that wait for the same line run in the order that they were given. After a jump, the rest
   are judged by where it landed. The same goes for a loop's turn.
-- In a loop that has no bar line, or no beat, a command that waits for one runs at the turn.
-- If that, or a jump before it has begun, leaves a repeating pattern off the beat or bar that it was
-  launched for, it comes in partway through, as if it had begun on the last one. A pattern that's
-  launched `:now`, or launched once, always starts from its beginning.
+- In a loop that has no bar line, or no beat, a command that waits for one runs at the turn, unless
+  an earlier command jumps away from it.
+- If such a turn, or a jump before it has begun, leaves a repeating pattern off the beat or bar that
+  it was launched for, it comes in partway through, as if it had begun on the last one. A pattern
+  that's launched `:now`, or launched once, always starts from its beginning.
 - While paused, a command runs at once if the playhead is on its line, and otherwise waits for play.
 - A pause still delivers what a slower output has already had, so all outputs stop on the same beat.
 - A clock that goes back releases nothing until it has caught up.

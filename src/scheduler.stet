@@ -480,8 +480,9 @@ fn Scheduler.turn_loop(edit self, region: Loop) {
   claim not (old @cues).is_empty() or @has_obeyed(old self, :jump(region.start))
   claim @cues.size == old @cues.size and every index, cue in @cues {
     was = (old @cues)[index]
-    identical(cue.command, was.command)
-      and cue.when == if grid.is_ever_due(was.when, @map, region) { was.when } else { :now }
+    can_wait = grid.is_ever_due(was.when, @map, region)
+      or any earlier in 0..index { is_jump_at_turn((old @cues)[earlier], @map, region) }
+    identical(cue.command, was.command) and cue.when == if can_wait { was.when } else { :now }
   }
 
   @move_playhead(region.start)
@@ -489,6 +490,9 @@ fn Scheduler.turn_loop(edit self, region: Loop) {
   // A command would otherwise wait forever in a loop that has no bar line, or no beat.
   for edit cue in @cues {
     if not grid.is_ever_due(cue.when, @map, region) { cue.when = :now }
+
+    // Those after a jump are judged by where it lands.
+    if cue.command is :jump(_) and grid.is_due(cue.when, @map, @position) { break }
   }
 }
 

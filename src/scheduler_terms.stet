@@ -16,6 +16,11 @@ spec fn Scheduler.is_clear_for(self, command: Command<Value>) -> Bool {
   @is_settled() and (command is not :jump(_) or @cues.is_empty())
 }
 
+spec fn is_jump_at_turn<Value>(cue: Cue<Value>, map: SongMap, region: Loop) -> Bool {
+  cue.command is :jump(_)
+    and (grid.is_due(cue.when, map, region.start) or not grid.is_ever_due(cue.when, map, region))
+}
+
 spec fn Scheduler.has_tempo_cue(self) -> Bool { @cues.any(cue => cue.command is :hold_tempo(_)) }
 
 // Whether the held tempo is the same, unless a change to it was waiting.

@@ -177,6 +177,8 @@ fn Model.arrive(edit self) {
       if not points.any(point => @is_on(@requests[index].when, point)) {
         @requests[index].when = :now
       }
+
+      if @requests[index].step is :jump(_, _) and @is_on(@requests[index].when, start) { break }
     }
   }
 
