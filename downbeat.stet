@@ -37,6 +37,7 @@ pub type Edge = outbox.Edge
 // exact if per is at most 16 or divides 1920, and otherwise is the nearest 1/5,765,760 of a beat.
 pub fn beats(count: Int, per: Int = 1) -> Beats {
   require per > 0
+  claim 2 * (Int(result) * per - count * 5_765_760).abs() <= per
 
   ticks = count.mul_div(units.ticks_per_beat, per, :half_even) else panic("too many beats to count")
   Beats(ticks)

@@ -135,6 +135,7 @@ pub fn Part.follow_jump(edit self, in_song: Beats, in_bar: Beats) -> Bool {
 }
 
 pub fn Part.is_finished(self) -> Bool {
+  claim if @mode is :once { result == (@cursor >= @pattern.length) } else { not result }
   claim every event_index: Int {
     every offset: Position { not (result and @plays(event_index, Int(offset))) }
   }

@@ -64,6 +64,9 @@ pub type Scheduler<Value: Owned + Copy> {
   claim every pub method except [set_loop, clear_loop] { @loop_region == old @loop_region }
   claim every pub method except [set_tempo, follow_map] { @keeps_tempo(old self) }
 
+  // No id is given out twice, so a stop can't reach a later pattern.
+  claim every pub method { @next_part_id >= old @next_part_id }
+
   // No command is left waiting while the playhead is on its line.
   claim every pub method {
     if (old self).is_settled() { @is_settled() }
@@ -116,6 +119,7 @@ pub fn Scheduler.place(
   length: Length? = none,
 ) -> ignorable PartId fails UnknownOutput {
   claim fails == @lacks_output(old pattern)
+  claim if fails { identical(self, old self) } else { old @next_part_id <= result < @next_part_id }
   claim if succeeds {
     part = Part.new(result, old pattern, :placed(length else (old pattern).length), @position - at)
     @has_obeyed(old self, :launch(part))
@@ -133,6 +137,7 @@ pub fn Scheduler.place(
 pub fn Scheduler.launch(edit self, take pattern: Pattern<Value>, when: When) -> ignorable PartId
     fails UnknownOutput {
   claim fails == @lacks_output(old pattern)
+  claim if fails { identical(self, old self) } else { old @next_part_id <= result < @next_part_id }
   claim if succeeds {
     @has_taken(old self, :launch(Part.new(result, old pattern, :repeating(when))), when)
   }
@@ -149,6 +154,7 @@ pub fn Scheduler.launch_once(
   when: When,
 ) -> ignorable PartId fails UnknownOutput {
   claim fails == @lacks_output(old pattern)
+  claim if fails { identical(self, old self) } else { old @next_part_id <= result < @next_part_id }
   claim if succeeds {
     @has_taken(old self, :launch(Part.new(result, old pattern, :once)), when)
   }
