@@ -27,7 +27,7 @@ pub fn Part.new(
 ) -> Part<Value> {
   proved require mode is not :repeating(_) or cursor >= 0
   claim result.id == id and identical(result.pattern, old pattern)
-  claim result.mode == mode and result.cursor == cursor
+  claim result.mode == mode and result.cursor == cursor and not result.has_begun
 
   Part { id, pattern, mode, cursor }
 }
@@ -80,7 +80,7 @@ pub spec fn Part.has_advanced(self, was: Part<Value>, distance: Int) -> Bool {
 }
 
 pub fn Part.advance(edit self, distance: Position) {
-  claim @has_advanced(old self, Int(distance))
+  claim @has_begun and @has_advanced(old self, Int(distance))
 
   @has_begun = true
   @cursor += distance
@@ -107,7 +107,8 @@ pub fn Part.line_up(edit self, map: SongMap, position: Position) {
   }
 }
 
-// Whether this is the same part as before a jump, and has moved with the song if it was placed.
+// Whether this is the same part as before a jump, and has moved with the song if it was placed, or
+// kept its place in the bar if it repeats.
 pub spec fn Part.has_followed(
   self,
   was: Part<Value>,
@@ -117,7 +118,11 @@ pub spec fn Part.has_followed(
 ) -> Bool {
   identical(self, Part { ..was, cursor: @cursor }) and match @mode {
     :placed(_) => Int(@cursor) == Int(was.cursor) + Int(to) - Int(from)
-    :repeating(_) => @has_begun or @has_lined_up(was, map, to)
+    :repeating(_) if @has_begun => {
+      at_bar_line = Int(was.cursor) - Int(from - map.bar_at(from).start)
+      Int(@cursor) == (at_bar_line + Int(to - map.bar_at(to).start)).floor_mod(Int(@pattern.length))
+    }
+    :repeating(_) => @has_lined_up(was, map, to)
     :once => @cursor == was.cursor
   }
 }
