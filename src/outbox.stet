@@ -223,6 +223,9 @@ pub fn Outbox.cut(edit self, parts: Set<PartId>, heard_at: Duration) {
   proved require @is_open(heard_at.micros()) and @is_behind(heard_at.micros())
   claim @is_behind(heard_at.micros())
   claim identical(@sounding, (old @sounding).filter(note => not parts.has(note.start.part)))
+  claim every part: PartId {
+    if parts.has(part) { not @is_sounding(part) } else { @keeps_notes(old self, part) }
+  }
 
   for index, note in @sounding {
     invariant every occurrence: Int {
@@ -265,6 +268,13 @@ pub fn Outbox.release(edit self, horizon: Duration) -> List<Message<Value>> {
 
 pub spec fn Outbox.is_sounding(self, part: PartId) -> Bool {
   @sounding.any(note => note.start.part == part)
+}
+
+// Whether a part has the same notes sounding, each with as long to go.
+pub spec fn Outbox.keeps_notes(self, was: Outbox<Value>, part: PartId) -> Bool {
+  every note: Note<Value> {
+    note.start.part != part or @sounding.count_of(note) == was.sounding.count_of(note)
+  }
 }
 
 pub fn Outbox.sounding_parts(self) -> Set<PartId> { Set.of(@sounding.map(note => note.start.part)) }

@@ -393,7 +393,9 @@ fn Scheduler.move_playhead(edit self, to: Position) {
   in_bar = (to - @map.bar_at(to).start) - (@position - @map.bar_at(@position).start)
 
   var moved = Set<PartId>()
-  for edit part in @parts {
+  for index, edit part in @parts {
+    invariant every id: PartId { moved.has(id) == has_moved(@parts, old @parts, index, id) }
+
     if part.follow_jump(in_song, in_bar) { moved.add(part.id) }
     part.line_up(@map, to)
   }

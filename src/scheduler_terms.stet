@@ -28,7 +28,8 @@ spec fn Scheduler.keeps_tempo(self, was: Scheduler<Value>) -> Bool {
   was.has_tempo_cue() or (@held_tempo == was.held_tempo and not @has_tempo_cue())
 }
 
-// Whether a command has been carried out, and has changed no setting or part that it isn't about.
+// Whether a command has been carried out, and has changed no setting, part or note that it isn't
+// about.
 spec fn Scheduler.has_obeyed(self, was: Scheduler<Value>, command: Command<Value>) -> Bool {
   @position == (if command is :jump(to) { to } else { was.position })
     and @held_tempo == (if command is :hold_tempo(tempo) { tempo } else { was.held_tempo })
@@ -45,13 +46,43 @@ spec fn Scheduler.has_obeyed(self, was: Scheduler<Value>, command: Command<Value
       :launch(part) => @parts.last() is some(launched)
         and identical(@parts, was.parts + [launched])
         and launched.has_lined_up(part, was.map, was.position)
-      :stop(id) =>
-        identical(@parts, was.parts.filter(part => part.id != id)) and not @outbox.is_sounding(id)
+      :stop(id) => identical(@parts, was.parts.filter(part => part.id != id))
       :jump(to) => @parts.size == was.parts.size and every index, part in @parts {
         part.has_followed(was.parts[index], was.map, was.position, to)
       }
       :pause | :hold_tempo(_) => identical(@parts, was.parts)
     }
+    and every id: PartId {
+      if @is_silenced_by(was, command, id) {
+        not @outbox.is_sounding(id)
+      } else {
+        @outbox.keeps_notes(was.outbox, id)
+      }
+    }
+}
+
+// Whether a command has to end a part's notes.
+spec fn Scheduler.is_silenced_by(
+  self,
+  was: Scheduler<Value>,
+  command: Command<Value>,
+  id: PartId,
+) -> Bool {
+  match command {
+    :launch(_) | :hold_tempo(_) => false
+    :stop(stopped) => id == stopped
+    :pause => true
+    :jump(_) => has_moved(@parts, was.parts, was.parts.size, id)
+  }
+}
+
+// Whether one of the first few parts has this id, and has been moved after it may have sounded.
+spec fn has_moved<Value>(parts: [Part<Value>], was: [Part<Value>], count: Int, id: PartId) -> Bool {
+  any index in 0..min(count, min(parts.size, was.size)) {
+    was[index].id == id
+      and (was[index].has_begun or was[index].mode is :placed(_))
+      and parts[index].cursor != was[index].cursor
+  }
 }
 
 // Whether a command that was just given is waiting for its line, or was on it and has been obeyed.
