@@ -274,6 +274,7 @@ pub fn Scheduler.is_idle(self) -> Bool {
 // Returns the messages that are to be sent before now + lookahead, and that no earlier call has
 // returned, in the order to send them. Keep calling it while paused, to get the last endings.
 pub fn Scheduler.release(edit self, now: ClockTime) -> List<Message<Value>> {
+  claim terminates
   claim identical(@outbox.released, old @outbox.released + result)
 
   // No message is too early, or belongs to an earlier call's window, whatever has been done since.
@@ -302,6 +303,12 @@ pub fn Scheduler.release(edit self, now: ClockTime) -> List<Message<Value>> {
     if (old self).runs_on_to(until, needed) { @position <= until and @has_played(old self) }
   }
 
+  // While it's paused, the playhead's time goes no further than that, so play isn't held up.
+  claim if not old @is_playing {
+    nearest_microsecond(@position_heard_at)
+      == max(nearest_microsecond(old @position_heard_at), needed)
+  }
+
   // While it's paused, nothing later is added, and it's idle once the window passes what was left.
   claim every last: Int {
     if not old @is_playing and (old @outbox).is_behind(last) {
@@ -311,6 +318,7 @@ pub fn Scheduler.release(edit self, now: ClockTime) -> List<Message<Value>> {
 
   frontier = @frontier(now)
   while @is_playing and @playhead_time() < frontier {
+    decreases if @is_playing { max(to_fine(frontier) - @position_heard_at, 0) + 1 } else { 0 }
     invariant old @is_playing or identical(self, old self)
     invariant @keeps_tempo(old self)
     invariant every until: Position {
@@ -416,6 +424,7 @@ fn Scheduler.rest_until(edit self, time: Duration) {
 
 fn Scheduler.play_stretch(edit self, frontier: Duration) {
   proved require @is_playing
+  claim @position_heard_at > old @position_heard_at or not @is_playing
   claim @keeps_tempo(old self) and (@is_settled() or not (old self).is_settled())
   claim every until: Position {
     if (old self).runs_on_to(until, frontier.micros()) {
