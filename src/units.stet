@@ -4,7 +4,7 @@
 // usual 96, 384, 480, 960 and 1920.
 pub const ticks_per_beat = 5_765_760
 
-// An amount of musical time, counted in ticks.
+// An amount of musical time, counted in ticks. A bare 4 is four ticks, and beats(4) is four beats.
 pub type Beats = distinct Int
 
 pub const one_beat = Beats(ticks_per_beat)
