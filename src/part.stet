@@ -6,8 +6,8 @@ import ./pattern as patterns { Occurrence, Pattern }
 import ./song_map { SongMap }
 import ./units { Beats, Length, Position }
 
-// A repeating part has the line that it was launched for.
-pub type Mode = placed(Length) | repeating(When) | once
+// A launched part has the line that it was launched for.
+pub type Mode = placed(Length) | repeating(When) | once(When)
 
 // The cursor counts from the start of the pattern, and is negative before that.
 pub type Part<Value> {
@@ -38,7 +38,7 @@ pub spec fn Part.plays(self, event_index: Int, offset: Int) -> Bool {
   is_inside = match @mode {
     :placed(length) => 0 <= at < Int(length)
     :repeating(_) => true
-    :once => 0 <= at < Int(@pattern.length)
+    :once(_) => 0 <= at < Int(@pattern.length)
   }
 
   is_inside
@@ -57,7 +57,7 @@ pub fn Part.upcoming(self, distance: Position) -> List<Occurrence> {
   to = match @mode {
     :placed(length) => min(@cursor + distance, length)
     :repeating(_) => @cursor + distance
-    :once => min(@cursor + distance, @pattern.length)
+    :once(_) => min(@cursor + distance, @pattern.length)
   }
 
   in_pattern = patterns.occurrences(@pattern, max(@cursor, 0), to)
@@ -123,7 +123,7 @@ pub spec fn Part.has_followed(
       Int(@cursor) == (at_bar_line + Int(to - map.bar_at(to).start)).floor_mod(Int(@pattern.length))
     }
     :repeating(_) => @has_lined_up(was, map, to)
-    :once => @cursor == was.cursor
+    :once(_) => @cursor == was.cursor
   }
 }
 
@@ -133,17 +133,17 @@ pub fn Part.follow_jump(edit self, in_song: Beats, in_bar: Beats) -> Bool {
   cursor = match @mode {
     :placed(_) => @cursor + in_song
     :repeating(_) if @has_begun => Beats(Int(@cursor + in_bar).floor_mod(Int(@pattern.length)))
-    :repeating(_) | :once => @cursor
+    :repeating(_) | :once(_) => @cursor
   }
 
   replace(edit @cursor, cursor) != cursor
 }
 
 pub fn Part.is_finished(self) -> Bool {
-  claim if @mode is :once { result == (@cursor >= @pattern.length) } else { not result }
+  claim if @mode is :once(_) { result == (@cursor >= @pattern.length) } else { not result }
   claim every event_index: Int {
     every offset: Position { not (result and @plays(event_index, Int(offset))) }
   }
 
-  @mode is :once and @cursor >= @pattern.length
+  @mode is :once(_) and @cursor >= @pattern.length
 }

@@ -156,11 +156,11 @@ pub fn Scheduler.launch_once(
   claim fails == @lacks_output(old pattern)
   claim if fails { identical(self, old self) } else { old @next_part_id <= result < @next_part_id }
   claim if succeeds {
-    @has_taken(old self, :launch(Part.new(result, old pattern, :once)), when)
+    @has_taken(old self, :launch(Part.new(result, old pattern, :once(when))), when)
   }
 
   id = @admit(pattern)
-  @cue(:launch(Part.new(id, pattern, :once)), when)
+  @cue(:launch(Part.new(id, pattern, :once(when))), when)
   id
 }
 
@@ -185,6 +185,11 @@ pub fn Scheduler.play(edit self, now: ClockTime) -> ignorable Duration {
       nearest_microsecond(old @position_heard_at),
       (now + @lookahead + @outbox.longest_delay).micros(),
     )
+  }
+
+  // The song never sets off with a pattern that was launched once about to start off its line.
+  claim old @is_playing or every part in @parts {
+    if part.mode is :once(line) and not part.has_begun { grid.is_due(line, @map, @position) }
   }
 
   if not @is_playing { @rest_until(@frontier(now)) }

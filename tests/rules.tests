@@ -1,6 +1,6 @@
 // Checks the rules in NOTES.md from the caller's side, in sessions where anything can happen.
 
-import downbeat { Beats, Event, Message, Pattern, When, beats }
+import downbeat { Beats, Event, Message, PartId, Pattern, When, beats }
 import random
 import ./helpers { plain_scheduler }
 import ./session as sessions { Chart, Driver, Riff, Session, Step }
@@ -66,9 +66,8 @@ fn click(length: Beats) -> Riff {
   Riff { length, events: [Event { at: 0, duration: 0, output: 0, value: -Int(length) }] }
 }
 
-test "a click that's launched for the beat or the bar only sounds with the song's own" (seed: u64) {
-  bar = beats(each(3, 4))
-  var session = Session.new(seed, is_on_grid: each(true, false))
+// Runs a session with bars of one length, beside a metronome that's placed on the timeline.
+fn expect_clicks_on_their_lines(take session: Session, bar: Beats) {
   session.chart.bar_lengths = [(0, bar)]
 
   var driver = Driver.new(session), starts = List<Message<Int>>()
@@ -78,8 +77,6 @@ test "a click that's launched for the beat or the bar only sounds with the song'
 
   for drawn in session.steps {
     step: Step = match drawn {
-      :launch(_, :next_beat) => :launch(click(beats(1)), :next_beat)
-      :launch(_, :next_bar) => :launch(click(bar), :next_bar)
       :set_map(chart) => :set_map(Chart { ..chart, bar_lengths: [(0, bar)] })
       else => drawn
     }
@@ -91,6 +88,57 @@ test "a click that's launched for the beat or the bar only sounds with the song'
     starts.filter(start => metronomes.has(start.part)).map(start => (start.value, start.heard_at))
   )
   for start in starts { expect lines.has((start.value, start.heard_at)) }
+}
+
+test "a click that's launched for the beat or the bar only sounds with the song's own" (seed: u64) {
+  bar = beats(each(3, 4))
+  session = Session.new(seed, is_on_grid: each(true, false))
+  steps = session.steps.map(drawn => match drawn {
+    :launch(_, :next_beat) => Step.launch(click(beats(1)), :next_beat)
+    :launch(_, :next_bar) => Step.launch(click(bar), :next_bar)
+    else => drawn
+  })
+
+  expect_clicks_on_their_lines(Session { ..session, steps }, bar)
+}
+
+test "a click that's launched once is on its line, however a paused song is moved" (seed: u64) {
+  bar = beats(each(3, 4))
+  session = Session.new(seed, is_on_grid: each(true, false))
+
+  // A jump while playing, or a loop with no line, may rightly take a click off its line.
+  var steps = List<Step>()
+  for drawn in session.steps {
+    match drawn {
+      :launch_once(_, :next_beat) => steps.push(:launch_once(click(beats(1)), :next_beat))
+      :launch_once(_, :next_bar) => steps.push(:launch_once(click(bar), :next_bar))
+      :jump(to, _) => steps += [:pause(:now), :jump(to, :now)]
+      :set_loop(start, end) => steps.push(:set_loop(start - start % bar, end))
+      else => steps.push(drawn)
+    }
+  }
+
+  expect_clicks_on_their_lines(Session { ..session, steps }, bar)
+}
+
+test "a pattern that's launched once, and isn't stopped, gives each event once" (seed: u64) {
+  session = Session.new(seed, is_on_grid: each(true, false))
+  var steps = session.steps.filter(step => step is not :stop(_, _))
+
+  // A tempo that's still waiting may be very slow, so it's overridden after each wait.
+  for _ in session.steps { steps += [:play, :set_tempo(60, :now), :wait(1s)] }
+
+  var driver = Driver.new(session), released = List<Message<Int>>(), riffs = Map<PartId, Riff>()
+  for step in steps {
+    released += driver.run(step)
+    if step is :launch_once(riff, _) { riffs[driver.parts[driver.parts.size - 1]] = riff }
+  }
+
+  for id, riff in riffs {
+    starts = released.filter(message => message.part == id and message.edge is :start)
+    expect starts.sorted_by(start => start.occurrence).map(start => start.value)
+      == riff.events.sorted_by(event => event.at).map(event => event.value)
+  }
 }
 
 test "a command misses its line only at the turn of a loop that has none" {
