@@ -107,6 +107,12 @@ pub fn Part.line_up(edit self, map: SongMap, position: Position) {
   }
 }
 
+// Returns the line that it was launched once for, if it hasn't begun and the playhead is off that.
+pub fn Part.missed_line(self, map: SongMap, position: Position) -> When? {
+  :once(line) = @mode else return none
+  if @has_begun or grid.is_due(line, map, position) { none } else { line }
+}
+
 // Whether this is the same part as before a jump, and has moved with the song if it was placed, or
 // kept its place in the bar if it repeats.
 pub spec fn Part.has_followed(

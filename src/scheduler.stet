@@ -147,7 +147,8 @@ pub fn Scheduler.launch(edit self, take pattern: Pattern<Value>, when: When) -> 
   id
 }
 
-// Plays a pattern once, straight through, whatever loops or jumps happen meanwhile.
+// Plays a pattern once, straight through, whatever loops or jumps happen meanwhile. If the song
+// starts or resumes off the beat or bar that it's for, before it has begun, it waits for the next.
 pub fn Scheduler.launch_once(
   edit self,
   take pattern: Pattern<Value>,
@@ -174,10 +175,20 @@ pub fn Scheduler.stop(edit self, part: PartId, when: When) {
 
 // Starts or resumes as soon as every output can be given its full lookahead. Returns when the
 // playhead's position will be heard, which is the time to start a backing track. It calls off a
-// pause that's still waiting.
+// pause that's still waiting. A pattern that was launched once, and would now start off its line,
+// waits as if it had been launched at this call.
 pub fn Scheduler.play(edit self, now: ClockTime) -> ignorable Duration {
-  claim @is_playing and @position == old @position and identical(@parts, old @parts)
-  claim identical(@cues, (old @cues).filter(cue => cue.command is not :pause))
+  claim @is_playing and @position == old @position
+  claim if old @is_playing { identical(@parts, old @parts) }
+
+  // Each part either stays as it is, or waits behind the other commands. None is lost or doubled.
+  claim identical(@parts, (old @parts).filter(part => (old self).relaunch_of(part) is none))
+  claim identical(
+    @cues,
+    (old @cues).filter(cue => cue.command is not :pause)
+      + (old @parts).filter_map(part => (old self).relaunch_of(part)),
+  )
+
   claim result.micros() == nearest_microsecond(@position_heard_at)
   claim if old @is_playing { @position_heard_at == old @position_heard_at }
   claim if not old @is_playing {
@@ -192,9 +203,13 @@ pub fn Scheduler.play(edit self, now: ClockTime) -> ignorable Duration {
     if part.mode is :once(line) and not part.has_begun { grid.is_due(line, @map, @position) }
   }
 
-  if not @is_playing { @rest_until(@frontier(now)) }
-  @is_playing = true
   @cues.retain(cue => cue.command is not :pause)
+  if not @is_playing {
+    @relaunch_missed_parts()
+    @rest_until(@frontier(now))
+  }
+
+  @is_playing = true
   @playhead_time()
 }
 
@@ -358,6 +373,17 @@ fn Scheduler.cue(edit self, take command: Command<Value>, when: When) {
 
   @cues.push(Cue { command, when })
   @run_due_cues()
+}
+
+// This isn't done sooner than play, since another jump or map may put the playhead back on a line.
+fn Scheduler.relaunch_missed_parts(edit self) {
+  for part in take @parts.take() {
+    if part.missed_line(@map, @position) is some(when) {
+      @cues.push(Cue { command: :launch(part), when })
+    } else {
+      @parts.push(part)
+    }
+  }
 }
 
 fn Scheduler.run_due_cues(edit self) {

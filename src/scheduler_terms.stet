@@ -21,6 +21,13 @@ spec fn is_jump_at_turn<Value>(cue: Cue<Value>, map: SongMap, region: Loop) -> B
     and (grid.is_due(cue.when, map, region.start) or not grid.is_ever_due(cue.when, map, region))
 }
 
+// The waiting launch that play has to turn a part back into, if any.
+spec fn Scheduler.relaunch_of(self, part: Part<Value>) -> Cue<Value>? {
+  :once(when) = part.mode else return none
+  if @is_playing or part.has_begun or grid.is_due(when, @map, @position) { return none }
+  Cue { command: :launch(part), when }
+}
+
 spec fn Scheduler.has_tempo_cue(self) -> Bool { @cues.any(cue => cue.command is :hold_tempo(_)) }
 
 // Whether the held tempo is the same, unless a change to it was waiting.

@@ -17,7 +17,7 @@ test "each call releases just what a step sequencer would" (seed: u64) {
   }
 }
 
-type Kind = placed(Beats, Beats) | repeating(When) | once
+type Kind = placed(Beats, Beats) | repeating(When) | once(When)
 data Track { id: Int, riff: Riff, kind: Kind, played: Beats = 0, skipped: Beats = 0 }
 data Held { start: Message<Int>, left: Beats }
 data Request { step: Step, when: When, track: Int }
@@ -56,7 +56,7 @@ fn Model.run(edit self, step: Step) -> List<Message<Int>> {
   match step {
     :wait(time) => return @wait(time)
     :play => {
-      if not @is_playing { @rest() }
+      if not @is_playing { @resume() }
       @is_playing = true
       @resumed_at = to_time(@clock)
       @requests.retain(request => request.step is not :pause(_))
@@ -81,6 +81,16 @@ fn Model.frontier(self) -> Duration { @now + @session.lookahead + (@session.dela
 
 fn Model.rest(edit self) {
   if to_time(@clock) < @frontier() { @clock = to_clock(@frontier()) }
+}
+
+fn Model.resume(edit self) {
+  @rest()
+  for track in copy @tracks {
+    if track.kind is :once(when) and track.played == 0 and not @is_on(when, @position) {
+      @tracks.retain(other => other.id != track.id)
+      @ask(:launch_once(track.riff, when), when, track.id)
+    }
+  }
 }
 
 fn Model.wait(edit self, time: Duration) -> List<Message<Int>> {
@@ -118,7 +128,7 @@ fn Model.distance_to(self, track: Track, event: Event<Int>, at_least: Beats) -> 
     :placed(from, length) => (@position - from, length)
     :repeating(_) =>
       (Beats(Int(track.played + track.skipped).floor_mod(Int(track.riff.length))), none)
-    :once => (track.played, track.riff.length)
+    :once(_) => (track.played, track.riff.length)
   }
 
   var at: Beats = event.at
@@ -200,7 +210,7 @@ fn Model.grant_requests(edit self) {
         skipped = @past_line(when, @position)
         @tracks.push(Track { id, riff, kind: :repeating(when), skipped })
       }
-      :launch_once(riff, _) => @tracks.push(Track { id, riff, kind: :once })
+      :launch_once(riff, when) => @tracks.push(Track { id, riff, kind: :once(when) })
       :stop(_, _) => {
         @tracks.retain(track => track.id != id)
         @requests.retain(
