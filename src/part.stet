@@ -19,6 +19,9 @@ pub type Part<Value> {
 }
   claim @mode is not :repeating(_) or @cursor >= 0
 
+  // One that's launched once starts from its beginning, whatever happens before then.
+  claim @mode is not :once(_) or @has_begun or @cursor == 0
+
 pub fn Part.new(
   id: PartId,
   take pattern: Pattern<Value>,
@@ -26,6 +29,7 @@ pub fn Part.new(
   cursor: Beats = 0,
 ) -> Part<Value> {
   proved require mode is not :repeating(_) or cursor >= 0
+  proved require mode is not :once(_) or cursor == 0
   claim result.id == id and identical(result.pattern, old pattern)
   claim result.mode == mode and result.cursor == cursor and not result.has_begun
 
