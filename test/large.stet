@@ -44,6 +44,11 @@ fn main() {
 
   perform("5,000 placed patterns", arrangement, 25ms, notes: 5000 * 16)
 
+  var armed = new_song()
+  for _ in 0..5000 { armed.launch_once(run_of_notes(16, per_beat: 4), :next_bar) }
+  armed.jump(beats(5), :now)
+  perform("5,000 armed patterns that have to wait", armed, 25ms, notes: 5000 * 16)
+
   var chart = new_song(), rubato = SongMap.new(120, beats(4))
   for n in 0..100_000 { rubato.set_tempo(beats(n, 100), Tempo(120 + n % 50)) }
   chart.set_map(rubato)
