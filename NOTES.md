@@ -1,23 +1,10 @@
 # Notes
 
 ## Open questions about the spec
-- **What should a late call do?** "Exactly once, however the calls are spaced" is taken literally:
-  it releases all that was missed, with the original times, and the music doesn't slip. A caller
-  that wakes from a long sleep gets a long list, and may drop the stale starts itself. Nothing
-  limits it: eight hours of eight patterns in sixteenths is 3.7 million messages, and takes 600 MB.
-  The alternative is to skip or to pause after some gap.
-- **Are "loops" repeating patterns, or a repeating part of the song?** Both are provided.
-- **What does a jump do to a launched pattern?** It plays on and keeps its place in the bar. A
-  pattern that should follow the song's position is placed, and not launched. Only the place in the
-  bar is kept, so a two-bar pattern alternates its bars in a loop over a bar's second half.
-- **What if a jump or a loop's turn makes a launch start off its beat or bar?** A repeating pattern
-  comes in partway through, as if it had begun on the last such line. One that's launched once
-  starts from its beginning, off the line. The alternative for both is to wait for the next line.
-- **Should a new map move a launched pattern?** It plays straight on, so if the bar lines move, it's
-  out of step with them until it's launched again. The alternative is to treat that as a jump.
-- **Should a loop that's set with the playhead on its end turn?** It doesn't, so pausing at a bar
-  line and then looping the bar before plays on. If it did, a jump to the end couldn't leave a loop.
-- **Does a tempo map have ramps?** No. Tempos change in steps, which can be as close as you like.
+- **Should a new map move a repeating pattern that hasn't begun?** It doesn't. Launch one for the
+  bar while paused at beat 4, set bars of three beats, and play: it starts from its beginning on
+  beat 4, which is no longer a bar line, and stays out of step. Rule 7 may be meant to cover that.
+  If so, it could come in partway, as after a jump, or wait, as one that's launched once does.
 
 ## Rules that must always hold
 1. Each time an event comes round, I get it exactly once, and how I space my calls changes nothing
@@ -29,10 +16,24 @@
 4. I get each message as soon as its time to be sent is within the lookahead, and no sooner.
 5. Events on the same beat are heard together, whatever their outputs' delays.
 6. Times don't drift, however long it plays and however often it loops or changes tempo.
-7. What I ask for at the next beat or bar happens on that beat or bar. A loop that has none, and a
-   jump straight after a launch, are the only exceptions.
+7. What I ask for at the next beat or bar happens on that beat or bar, and a repeating pattern that
+   a jump then moves stays in step with it. A loop that has no such line is the only exception.
+8. A pattern that's made to wait loses no event, and gives none twice.
 
 ## Other rules
+- A late call releases all that it missed, with the original times, and with no limit.
+- There are two kinds of loop: a repeating pattern, and a repeating region of the song.
+- A loop that's set with the playhead on its end doesn't turn.
+- Tempos change in steps, with no ramps.
+- Across a jump, a repeating pattern keeps only its place in the bar, so a two-bar one alternates
+  its bars in a loop over a bar's second half.
+- A new map doesn't move a launched pattern that has begun, even if the bar lines move.
+- A repeating pattern that a jump or a loop's turn moves before it has begun comes in partway, in
+  step. A pattern has begun once the song has played through any of it, even a rest.
+- While the song plays, a launch and then a jump on one line both happen on that line, so the
+  pattern is heard at the moment of the jump, wherever that lands.
+- Patterns that `play` makes wait go behind the commands that are already waiting, in the order in
+  which they would have started.
 - A note that runs past the end of its pattern, or of the length that it was placed with, rings on.
 - A loop's turn is a jump. It ends the notes of placed patterns, and of a repeating pattern only if
   that has to move to keep its place in the bar.
@@ -42,7 +43,8 @@
 - Commands that wait for the same line run in the order that they were given. After a jump, the rest
   are judged by where it landed. The same goes for a loop's turn.
 - In a loop that has no bar line, or no beat, a command that waits for one runs at the turn, unless
-  an earlier command jumps away from it.
+  an earlier command jumps away from it. If the song pauses at that turn, a pattern that was
+  launched once there is still off its line at `play`, so it waits again.
 - A pattern that's launched `:now` starts from its beginning, even if a jump comes before it plays.
 - The playhead stops at the first tick that isn't needed yet, which can be a few ticks short of a
   beat that's heard in the same microsecond. A pattern that's launched `:now` there repeats just

@@ -51,6 +51,18 @@ test "a jump to the loop's end leaves the loop" {
   expect starts(song.release(1m)) == "d@7 e@8"
 }
 
+test "a loop that's set with the playhead on its end doesn't turn" {
+  var song = plain_scheduler()
+  song.place(letters("abcd"), at: 0)
+  song.play(0s)
+  expect starts(song.release(0.5s)) == "a@0"
+  song.pause(:next_beat)
+  _ = song.release(2s)
+  song.set_loop(0, beats(1))
+  song.play(2s)
+  expect starts(song.release(1m)) == "b@2 c@3 d@4"
+}
+
 test "after a jump out of a loop with no bar line, a command waits for the bar again" {
   var song = plain_scheduler()
   song.set_loop(beats(1), beats(3))
