@@ -1,10 +1,7 @@
 # Notes
 
 ## Open questions about the spec
-- **Should a new map move a repeating pattern that hasn't begun?** It doesn't. Launch one for the
-  bar while paused at beat 4, set bars of three beats, and play: it starts from its beginning on
-  beat 4, which is no longer a bar line, and stays out of step. Rule 7 may be meant to cover that.
-  If so, it could come in partway, as after a jump, or wait, as one that's launched once does.
+None.
 
 ## Rules that must always hold
 1. Each time an event comes round, I get it exactly once, and how I space my calls changes nothing
@@ -19,6 +16,10 @@
 7. What I ask for at the next beat or bar happens on that beat or bar, and a repeating pattern that
    a jump then moves stays in step with it. A loop that has no such line is the only exception.
 8. A pattern that's made to wait loses no event, and gives none twice.
+9. The answers about what's heard agree with the messages to the microsecond. If I give no more
+   commands, what I was told would happen is what happens.
+10. What's heard before the playhead's time never changes, whatever I command later. How I space my
+    releases changes no answer, except by the ten-second limit.
 
 ## Other rules
 - A late call releases all that it missed, with the original times, and with no limit.
@@ -28,8 +29,9 @@
 - Across a jump, a repeating pattern keeps only its place in the bar, so a two-bar one alternates
   its bars in a loop over a bar's second half.
 - A new map doesn't move a launched pattern that has begun, even if the bar lines move.
-- A repeating pattern that a jump or a loop's turn moves before it has begun comes in partway, in
-  step. A pattern has begun once the song has played through any of it, even a rest.
+- A jump, a loop's turn or a new map puts a repeating pattern that hasn't begun in step with the
+  line that it was launched for, so it may come in partway. A pattern has begun once the song has
+  played through any of it, even a rest.
 - While the song plays, a launch and then a jump on one line both happen on that line, so the
   pattern is heard at the moment of the jump, wherever that lands.
 - Patterns that `play` makes wait go behind the commands that are already waiting, in the order in
@@ -54,3 +56,16 @@
 - A clock that goes back releases nothing until it has caught up.
 - The outputs, their delays and the lookahead are fixed when the scheduler is made.
 - The song pauses at the end of the timeline.
+- While the song plays, the position that's heard is the last tick that's heard at or before the
+  time. While it's paused, and before it has ever played, it's where the song stands.
+- A command shows in the answers from the time at which it's heard, which for one that runs during a
+  pause is the playhead's time. Before any `play` or `release`, that's the clock's earliest reading.
+- A bar that's cut short counts as one.
+- A position that the song only reaches in order to jump, turn or pause isn't played. Nor is one
+  that would be heard beyond the clock's range, so a line there is never the nearest.
+- Lines fall at each bar's start, and at every step from there within the bar. The nearest is judged
+  by rounded times, and a tie goes to the one that's played first, even within one microsecond.
+- I can ask back to exactly ten seconds before the greatest time that any release was given, and a
+  line before that is never the nearest. Until the first release, nothing is refused.
+- A question costs no more because more patterns are loaded or waiting, or because its time is years
+  ahead in a loop. Memory doesn't grow with the length of the show.
