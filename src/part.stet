@@ -91,18 +91,24 @@ pub fn Part.advance(edit self, distance: Position) {
   if @mode is :repeating(_) { @cursor = @cursor % @pattern.length }
 }
 
-// Whether this is the same part, and if it repeats and has yet to play, counts from the latest line
-// of the kind that it was launched for.
-pub spec fn Part.has_lined_up(self, was: Part<Value>, map: SongMap, position: Position) -> Bool {
-  identical(self, Part { ..was, cursor: @cursor }) and match @mode {
-    :repeating(line) if not @has_begun =>
-      @cursor == (position - grid.last_due(line, map, position)) % @pattern.length
-    else => @cursor == was.cursor
+// The same part, which if it repeats and has yet to play, counts from the latest line of the kind
+// that it was launched for.
+pub spec fn Part.lined_up(self, map: SongMap, position: Position) -> Part<Value> {
+  match @mode {
+    :repeating(line) if not @has_begun => Part {
+      ..self,
+      cursor: (position - grid.last_due(line, map, position)) % @pattern.length,
+    }
+    else => self
   }
 }
 
-// A jump or a loop's turn can leave the playhead off a repeating part's line before that has begun.
-// It then comes in partway through, since from its beginning it would be out of step for good.
+pub spec fn Part.has_lined_up(self, was: Part<Value>, map: SongMap, position: Position) -> Bool {
+  identical(self, was.lined_up(map, position))
+}
+
+// A jump, a loop's turn or a new map can leave the playhead off a repeating part's line before that
+// has begun. It then comes in partway, since from its beginning it would be out of step for good.
 pub fn Part.line_up(edit self, map: SongMap, position: Position) {
   claim @has_lined_up(old self, map, position)
 

@@ -131,9 +131,9 @@ pub fn Scheduler.place(
   id
 }
 
-// Starts a pattern from its beginning, and repeats it until it's stopped. If a jump or a loop's
-// turn makes it start off the beat or bar that it's for, it comes in partway through, in step with
-// that.
+// Starts a pattern from its beginning, and repeats it until it's stopped. If a jump, a loop's turn
+// or a new map makes it start off the beat or bar that it's for, it comes in partway through, in
+// step with that.
 pub fn Scheduler.launch(edit self, take pattern: Pattern<Value>, when: When) -> ignorable PartId
     fails UnknownOutput {
   claim fails == @lacks_output(old pattern)
@@ -262,15 +262,18 @@ pub fn Scheduler.follow_map(edit self, when: When) {
 }
 
 // Replaces the tempos and bar lengths. The playhead keeps its position and its time, so changing
-// what's behind it shifts nothing.
+// what's behind it shifts nothing. A repeating pattern that hasn't begun is put in step with the
+// new map's lines.
 pub fn Scheduler.set_map(edit self, take map: SongMap) {
   claim identical(@map, old map) and @is_settled()
 
-  // It changes nothing else, except to obey a command that the new map makes due.
-  spec remapped = Scheduler { ..old self, map: old map }
+  // It changes nothing else, except to line up the parts and obey a command that's now due.
+  spec parts = (old @parts).map(part => part.lined_up(old map, old @position))
+  spec remapped = Scheduler { ..old self, map: old map, parts }
   claim @has_served(remapped)
 
   @map = map
+  for edit part in @parts { part.line_up(@map, @position) }
   @run_due_cues()
 }
 

@@ -5,6 +5,12 @@ pub fn plain_scheduler() -> Scheduler<Text> {
   Scheduler.new(SongMap.new(60, beats(4)), delays: [0s], lookahead: 0s)
 }
 
+// The playhead runs a second ahead of each release, so if it's played at -1s, beat 0 is heard at
+// 0s.
+pub fn delayed_scheduler() -> Scheduler<Text> {
+  Scheduler.new(SongMap.new(60, beats(4)), delays: [0.75s], lookahead: 0.25s)
+}
+
 pub fn note(value: Str, at: Int, duration: Int = 1, output: Size = 0) -> Event<Text> {
   Event { at: beats(at), duration: beats(duration), output, value }
 }

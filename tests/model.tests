@@ -70,6 +70,7 @@ fn Model.run(edit self, step: Step) -> List<Message<Int>> {
     :clear_loop => @region = none
     :set_map(chart) => {
       @chart = chart
+      @line_up(@position)
       @grant_requests()
     }
   }
@@ -230,15 +231,18 @@ fn Model.grant_requests(edit self) {
   }
 }
 
+fn Model.line_up(edit self, position: Beats) {
+  for index in 0..@tracks.size {
+    if @tracks[index].kind is :repeating(when) and @tracks[index].played == 0 {
+      @tracks[index].skipped = @past_line(when, position)
+    }
+  }
+}
+
 fn Model.jump(edit self, to: Beats) {
   skipped = @place_in_bar(to) - @place_in_bar(@position)
   var broken = List<PartId>()
-  for index in 0..@tracks.size {
-    if @tracks[index].kind is :repeating(when) and @tracks[index].played == 0 {
-      @tracks[index].skipped = @past_line(when, to)
-    }
-  }
-
+  @line_up(to)
   for edit track in @tracks {
     if track.kind is :placed(_, _) and to != @position { broken.push(PartId(track.id)) }
     if track.kind is :repeating(_) and track.played > 0 and skipped % track.riff.length != 0 {

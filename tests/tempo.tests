@@ -1,5 +1,5 @@
-import downbeat { Pattern, Scheduler, SongMap, beats }
-import ./helpers { heard, letters, note, plain_scheduler, starts }
+import downbeat { Pattern, Scheduler, SongMap, When, beats }
+import ./helpers { delayed_scheduler, heard, letters, note, plain_scheduler, starts }
 
 test "a new tempo begins where the released window ends" {
   var song = Scheduler<Text>.new(SongMap.new(60, beats(4)), [0s], lookahead: 2s)
@@ -86,6 +86,26 @@ test "a waiting command follows a new map's bars, even to a line that's under th
   song.set_map(SongMap.new(60, beats(bar_length)))
   song.play(0s)
   expect starts(song.release(1m)) == expected
+}
+
+test "a new map puts a repeating pattern that hasn't begun in step with its line" {
+  (when, expected) = each((When.next_bar, "b@0 c@1 a@2"), (When.next_beat, "a@0 b@1 c@2"))
+  var song = delayed_scheduler()
+  song.jump(beats(4), :now)
+  song.launch(letters("abc"), when)
+  song.set_map(SongMap.new(60, beats(3)))
+  song.play(-1s)
+  expect starts(song.release(1.5s)) == expected
+}
+
+test "a new map doesn't move a repeating pattern that has begun" {
+  var song = plain_scheduler()
+  song.jump(beats(4), :now)
+  song.launch(letters("abc"), :next_bar)
+  song.play(0s)
+  expect starts(song.release(0.5s)) == "a@0"
+  song.set_map(SongMap.new(60, beats(3)))
+  expect starts(song.release(2.5s)) == "b@1 c@2"
 }
 
 test "every decimal place of a tempo counts, whether it's held or in the map" {
