@@ -1,6 +1,8 @@
 // The tempos and bar lengths along a song's timeline.
 
-import ./units { Beats, Length, Position, Tempo, end_of_timeline, one_beat }
+part timetable
+
+import ./units { Beats, FineTime, Length, Position, Tempo, end_of_timeline, one_beat, tick_length }
 
 // Each of these lasts until the next one in its list.
 data Section<Setting> { from: Position, setting: Setting }

@@ -26,3 +26,33 @@ test "in seven eighths, beats are counted from each bar line" {
   expect map.next_beat(beats(7, 2)) == beats(9, 2)
   expect map.is_on_beat(beats(9, 2)) and not map.is_on_beat(beats(4))
 }
+
+test "a timetable adds up the tempos before a position, unless one is held" {
+  var map = SongMap.new(60, beats(4))
+  map.set_tempo(beats(2), 120)
+  map.set_tempo(beats(6), 30)
+  times = Timetable.new(map)
+  expect units.stamp(times.time_to(beats(4), none)) == 3s
+  expect units.stamp(times.time_to(beats(7), none)) == 6s
+  expect units.stamp(times.time_to(beats(7), 60)) == 7s
+}
+
+test "a timetable finds a position from its time, even at the extremes" {
+  var map = SongMap.new(0.1, beats(4))
+  map.set_tempo(beats(2), 1_000_000)
+  map.set_tempo(beats(3), 0.1)
+  times = Timetable.new(map)
+  position = each(Beats(1), beats(2), beats(2) + 1, beats(3), end_of_timeline)
+  held = if each(true, false) { Tempo(133.333333) } else { none }
+  expect times.position_after(times.time_to(position, held), held) == position
+  expect times.position_after(times.time_to(position, held) - 1, held) == position - 1
+}
+
+test "a bar that's cut short counts as one" {
+  var map = SongMap.new(120, beats(4))
+  map.set_bar_length(beats(6), beats(3))
+  map.set_bar_length(beats(12), beats(1))
+  times = Timetable.new(map)
+  expect [0, 3, 4, 6, 11, 12, 13].map(beat => times.bar_number(beats(beat)))
+    == [1, 1, 2, 3, 4, 5, 6]
+}
