@@ -5,6 +5,7 @@ pub module
 import ./src/grid
 import ./src/outbox
 import ./src/pattern as patterns
+import ./src/run
 import ./src/scheduler
 import ./src/song_map
 import ./src/units
@@ -32,6 +33,9 @@ pub type EmptyLoop = scheduler.EmptyLoop
 pub type PartId = outbox.PartId
 pub type Message<Value> = outbox.Message<Value>
 pub type Edge = outbox.Edge
+
+pub type Heard = run.Heard
+pub type TooLongAgo = scheduler.TooLongAgo
 
 // Returns count / per beats, so beats(4) is four beats and beats(1, 3) is a third of one. It's
 // exact if per is at most 16 or divides 1920, and otherwise is the nearest 1/5,765,760 of a beat.

@@ -4,7 +4,7 @@
 // ahead of it is still in beats. Commands only act at the playhead, so they can't contradict what
 // has been released, and every output hears them at the same point in the music.
 
-part scheduler_lemmas, scheduler_terms
+part scheduler_forecast, scheduler_lemmas, scheduler_terms
 
 import ./grid { Loop, When }
 import ./outbox {
@@ -12,7 +12,8 @@ import ./outbox {
 }
 import ./part { Part }
 import ./pattern { Event, Occurrence, Pattern }
-import ./song_map { SongMap }
+import ./run as runs { Heard, Run }
+import ./song_map { SongMap, Timetable }
 import ./stretch { Stretch }
 import ./units {
   Beats, ClockTime, Delay, FineTime, Length, Position, Tempo, end_of_timeline, nearest_microsecond,
@@ -21,6 +22,7 @@ import ./units {
 
 pub type Scheduler<Value: Owned + Copy> {
   pub readonly map: SongMap,
+  times: Frozen<Timetable>,
   held_tempo: Tempo? = none,
   pub readonly loop_region: Loop? = none,
   lookahead: Delay,
@@ -34,6 +36,9 @@ pub type Scheduler<Value: Owned + Copy> {
   next_part_id: PartId = 0,
   cues: List<Cue<Value>> = [],
   outbox: Outbox<Value>,
+
+  // A copy of the cues that steer the playhead, so that a question needn't look through the rest.
+  steering_cues: List<Cue<Value>> = [],
 
   // What each of the outbox's starts was made from.
   origins: ProofOnly<List<Origin<Value>>> = proof_only([]),
@@ -82,6 +87,8 @@ type Command<Value> =
 // A command that's waiting for its beat or bar.
 data Cue<Value> { command: Command<Value>, when: When }
 
+fn Cue.steers(self) -> Bool { @command is not :launch(_) | :stop(_) }
+
 pub data UnknownOutput { output: Size }
 
 pub UnknownOutput is Shown {
@@ -96,6 +103,13 @@ pub EmptyLoop is Shown {
   fn text(self) -> Text { "a loop has to end after it starts" }
 }
 
+// A question was about a time before the earliest that can still be asked about.
+pub data TooLongAgo { earliest: Duration }
+
+pub TooLongAgo is Shown {
+  fn text(self) -> Text { "what was heard before {@earliest} has been forgotten" }
+}
+
 // Makes a scheduler that's paused at beat 0. Output n takes delays[n] from being sent a message to
 // making it heard. If calls of release are at most the lookahead apart, no message is late.
 pub fn Scheduler.new(
@@ -107,7 +121,7 @@ pub fn Scheduler.new(
   claim identical(result.map, old map) and result.position == 0 and not result.is_playing
   claim result.lookahead == lookahead and result.outbox.delays == old delays
 
-  Scheduler { map, lookahead, outbox: Outbox.new(delays) }
+  Scheduler { times: Frozen.of(Timetable.new(map)), map, lookahead, outbox: Outbox.new(delays) }
 }
 
 // Puts a pattern on the song's timeline, where it plays whenever the playhead passes over it. With
@@ -204,6 +218,7 @@ pub fn Scheduler.play(edit self, now: ClockTime) -> ignorable Duration {
   }
 
   @cues.retain(cue => cue.command is not :pause)
+  @steering_cues.retain(cue => cue.command is not :pause)
   if not @is_playing {
     @relaunch_missed_parts()
     @rest_until(@frontier(now))
@@ -272,6 +287,7 @@ pub fn Scheduler.set_map(edit self, take map: SongMap) {
   spec remapped = Scheduler { ..old self, map: old map, parts }
   claim @has_served(remapped)
 
+  @times = Frozen.of(Timetable.new(map))
   @map = map
   for edit part in @parts { part.line_up(@map, @position) }
   @run_due_cues()
@@ -279,6 +295,17 @@ pub fn Scheduler.set_map(edit self, take map: SongMap) {
 
 // Returns the tempo at the playhead.
 pub fn Scheduler.tempo(self) -> Tempo { @held_tempo else @map.tempo_at(@position) }
+
+// Returns when the playhead's position is heard. What's heard before this time is final. From it
+// on, each question is answered by what will happen if no more commands are given.
+pub fn Scheduler.playhead_time(self) -> Duration { stamp(@position_heard_at) }
+
+// Returns where the song is at a time of hearing. While it plays, that's the last tick that's heard
+// at or before the time.
+pub fn Scheduler.what_is_heard(self, time: ClockTime) -> Heard fails TooLongAgo {
+  if time < @playhead_time() { fail TooLongAgo { earliest: @playhead_time() } }
+  runs.heard_in(@forecast(), time)
+}
 
 // Whether it's paused and has released every ending, so that it's safe to stop calling release.
 pub fn Scheduler.is_idle(self) -> Bool {
@@ -393,7 +420,7 @@ fn Scheduler.run_due_cues(edit self) {
   claim @is_settled() and @has_served(old self)
   claim @keeps_tempo(old self)
 
-  while @cues.find_where(cue => grid.is_due(cue.when, @map, @position)) is some(index) {
+  while first_due(@cues, @map, @position) is some(index) {
     decreases @cues.size
     invariant @keeps_tempo(old self)
     invariant identical(self, old self) or (not (old self).is_settled() and @has_served(old self))
@@ -403,6 +430,12 @@ fn Scheduler.run_due_cues(edit self) {
 
     @run(@cues.remove(index).command)
   }
+
+  @steering_cues = @cues.filter(cue => cue.steers())
+}
+
+fn first_due<Value>(cues: [Cue<Value>], map: SongMap, position: Position) -> Int? {
+  cues.find_where(cue => grid.is_due(cue.when, map, position))
 }
 
 fn Scheduler.run(edit self, take command: Command<Value>) {
@@ -448,8 +481,6 @@ fn Scheduler.move_playhead(edit self, to: Position) {
 
 // What's heard before this time may already be needed by some output.
 fn Scheduler.frontier(self, now: ClockTime) -> Duration { now + @lookahead + @outbox.longest_delay }
-
-fn Scheduler.playhead_time(self) -> Duration { stamp(@position_heard_at) }
 
 // Lets the clock run on while the playhead stands still.
 fn Scheduler.rest_until(edit self, time: Duration) {
@@ -537,13 +568,16 @@ fn Scheduler.turn_loop(edit self, region: Loop) {
   }
 
   @move_playhead(region.start)
+  free_at_turn(edit @cues, @map, region)
+}
 
-  // A command would otherwise wait forever in a loop that has no bar line, or no beat.
-  for edit cue in @cues {
-    if not grid.is_ever_due(cue.when, @map, region) { cue.when = :now }
+// A command would otherwise wait forever in a loop that has no bar line, or no beat.
+fn free_at_turn<Value>(edit cues: List<Cue<Value>>, map: SongMap, region: Loop) {
+  for edit cue in cues {
+    if not grid.is_ever_due(cue.when, map, region) { cue.when = :now }
 
     // Those after a jump are judged by where it lands.
-    if cue.command is :jump(_) and grid.is_due(cue.when, @map, @position) { break }
+    if cue.command is :jump(_) and grid.is_due(cue.when, map, region.start) { break }
   }
 }
 
@@ -554,9 +588,20 @@ fn Scheduler.next_change(self) -> Beats {
     if @position < at < result { not @is_interrupted_at(at) }
   }
 
-  var next: Beats = @map.next_tempo_change(@position)
-  if @loop_region is some(region) and @position < region.end { next = min(next, region.end) }
-  for cue in @cues { next = min(next, grid.next_due(cue.when, @map, @position)) }
+  next_interruption(@cues, @map, @loop_region, @position, limit: @map.next_tempo_change(@position))
+}
+
+// Returns the first command's line or loop's end after a position, or the limit if that's sooner.
+fn next_interruption<Value>(
+  cues: [Cue<Value>],
+  map: SongMap,
+  loop_region: Loop?,
+  position: Position,
+  limit: Position,
+) -> Beats {
+  var next: Beats = limit
+  if loop_region is some(region) and position < region.end { next = min(next, region.end) }
+  for cue in cues { next = min(next, grid.next_due(cue.when, map, position)) }
   next
 }
 

@@ -1,0 +1,71 @@
+// What's heard at a time.
+
+import downbeat { Heard, Scheduler, SongMap, beats }
+import ./helpers { delayed_scheduler }
+
+// Gives the position to a thousandth of a beat, since a microsecond holds several ticks.
+fn status(song: Scheduler<Text>, time: Duration) -> Text {
+  Heard { position, is_playing, tempo, bar, into_bar } = song.what_is_heard(time)
+  state = if is_playing { "playing" } else { "paused" }
+  "{state} {rounded(position)} at {tempo.text().without_trailing_zeros()}, bar {bar} + {rounded(into_bar)}"
+}
+
+fn rounded(distance: downbeat.Beats) -> F64 {
+  (F64(Int(distance)) / F64(Int(beats(1))) * 1000.0).round() / 1000.0
+}
+
+test "a loop is followed for years ahead" {
+  var song = delayed_scheduler()
+  song.set_loop(0, beats(4))
+  song.play(-1s)
+  _ = song.release(3.5s)
+  expect song.playhead_time() == 4.5s
+  expect status(song, 1_000_000_001.5s) == "playing 1.5 at 60, bar 1 + 1.5"
+}
+
+test "waiting commands show from the time at which they'll be heard" {
+  var song = delayed_scheduler()
+  song.play(-1s)
+  _ = song.release(0.5s)
+  song.set_tempo(120, :next_beat)
+  song.jump(beats(16), :next_bar)
+  expect status(song, 1_999_999us) == "playing 2 at 60, bar 1 + 2"
+  expect status(song, 2s) == "playing 2 at 120, bar 1 + 2"
+  expect status(song, 2.5s) == "playing 3 at 120, bar 1 + 3"
+  expect status(song, 3.25s) == "playing 16.5 at 120, bar 5 + 0.5"
+}
+
+test "a song that will pause stays paused, unless play calls that off" {
+  var song = delayed_scheduler()
+  song.play(-1s)
+  _ = song.release(0.5s)
+  song.pause(:next_bar)
+  expect status(song, 10s) == "paused 4 at 60, bar 2 + 0"
+  song.play(0.5s)
+  expect status(song, 10s) == "playing 10 at 60, bar 3 + 2"
+}
+
+test "a bar that's cut short counts as one" {
+  var song = delayed_scheduler(), map = SongMap.new(60, beats(4))
+  map.set_bar_length(beats(6), beats(7, 2))
+  song.set_map(map)
+  song.play(-1s)
+  expect status(song, 10s) == "playing 10 at 60, bar 4 + 0.5"
+}
+
+test "in a loop with no bar line, a command that waits for one is heard at the turn" {
+  var song = delayed_scheduler()
+  song.jump(beats(1), :now)
+  song.set_loop(beats(1), beats(3))
+  song.play(-1s)
+  song.set_tempo(120, :next_bar)
+  expect status(song, 1.5s) == "playing 2.5 at 60, bar 1 + 2.5"
+  expect status(song, 3.25s) == "playing 1.5 at 120, bar 1 + 1.5"
+}
+
+test "the song will pause at the end of the timeline" {
+  var song = delayed_scheduler()
+  song.jump(beats(100_000_000_000 - each(0, 1)), :now)
+  song.play(-1s)
+  expect status(song, 1s) == "paused 100000000000 at 60, bar 25000000001 + 0"
+}
