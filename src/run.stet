@@ -5,12 +5,13 @@
 import ./song_map { Timetable }
 import ./units { Beats, FineTime, Position, Tempo, first_stamped }
 
-// It plays the ticks in from..to, and then again until it ends. If there are none, it's paused.
+// It plays the ticks in from..to, once or lap after lap. If there are none, it's paused.
 pub data Run {
   starts: FineTime,
   ends: FineTime,
   from: Position,
   to: Position,
+  goes_round: Bool = false,
   held_tempo: Tempo?,
   times: Frozen<Timetable>,
 }
@@ -33,6 +34,19 @@ pub fn heard_in(runs: [Run], time: Duration) -> Heard {
 }
 
 fn Run.is_playing(self) -> Bool { @from < @to }
+
+// Whether a run that comes next, by the same map, just carries this one on.
+pub fn Run.leads_into(self, next: Run) -> Bool {
+  @to == next.from
+    and @held_tempo == next.held_tempo
+    and @is_playing() == next.is_playing()
+    and not @goes_round
+}
+
+// Whether this is another lap of the run before it, by the same map.
+pub fn Run.repeats(self, before: Run) -> Bool {
+  @from == before.from and @to == before.to and @held_tempo == before.held_tempo
+}
 
 // Returns how far into each lap a position is reached.
 pub fn Run.time_to(self, position: Position) -> FineTime {

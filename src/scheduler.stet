@@ -7,6 +7,7 @@
 part scheduler_forecast, scheduler_lemmas, scheduler_terms
 
 import ./grid { Loop, When }
+import ./history { History }
 import ./outbox {
   Message, Outbox, PartId, is_compensated, is_in_order, is_paired, is_start_of, tally,
 }
@@ -31,6 +32,7 @@ pub type Scheduler<Value: Owned + Copy> {
   pub readonly position: Position = 0,
   position_heard_at: FineTime = to_fine(-units.longest_time),
   pub readonly is_playing: Bool = false,
+  history: History = History.new(),
 
   parts: List<Part<Value>> = [],
   next_part_id: PartId = 0,
@@ -287,6 +289,7 @@ pub fn Scheduler.set_map(edit self, take map: SongMap) {
   spec remapped = Scheduler { ..old self, map: old map, parts }
   claim @has_served(remapped)
 
+  @history.leave_map()
   @times = Frozen.of(Timetable.new(map))
   @map = map
   for edit part in @parts { part.line_up(@map, @position) }
@@ -301,9 +304,11 @@ pub fn Scheduler.tempo(self) -> Tempo { @held_tempo else @map.tempo_at(@position
 pub fn Scheduler.playhead_time(self) -> Duration { stamp(@position_heard_at) }
 
 // Returns where the song is at a time of hearing. While it plays, that's the last tick that's heard
-// at or before the time.
+// at or before the time. Each question can go back to ten seconds before the greatest time that
+// release has been given.
 pub fn Scheduler.what_is_heard(self, time: ClockTime) -> Heard fails TooLongAgo {
-  if time < @playhead_time() { fail TooLongAgo { earliest: @playhead_time() } }
+  @check_remembered(time)
+  if time < @playhead_time() { return runs.heard_in(@history.runs, time) }
   runs.heard_in(@forecast(), time)
 }
 
@@ -387,7 +392,12 @@ pub fn Scheduler.release(edit self, now: ClockTime) -> List<Message<Value>> {
   }
 
   @rest_until(frontier)
+  @history.forget(now)
   @outbox.release(now + @lookahead)
+}
+
+fn Scheduler.check_remembered(self, time: ClockTime) {
+  if time < @history.earliest { fail TooLongAgo { earliest: @history.earliest } }
 }
 
 fn Scheduler.admit(edit self, pattern: Pattern<Value>) -> PartId {
@@ -484,7 +494,15 @@ fn Scheduler.frontier(self, now: ClockTime) -> Duration { now + @lookahead + @ou
 
 // Lets the clock run on while the playhead stands still.
 fn Scheduler.rest_until(edit self, time: Duration) {
-  if @playhead_time() < time { @position_heard_at = to_fine(time) }
+  if @playhead_time() < time { @pass_time(@position, to_fine(time)) }
+}
+
+// All time passes here, so the history has no gaps.
+fn Scheduler.pass_time(edit self, to: Position, ends: FineTime) {
+  starts = @position_heard_at
+  @history.record(Run { starts, ends, from: @position, to, held_tempo: @held_tempo, times: @times })
+  @position = to
+  @position_heard_at = ends
 }
 
 fn Scheduler.play_stretch(edit self, frontier: Duration) {
@@ -536,8 +554,7 @@ fn Scheduler.advance(edit self, frontier: Duration) {
   @outbox.pass(stretch)
 
   advance_parts(edit @parts, stretch.length)
-  @position += stretch.length
-  @position_heard_at = stretch.ends()
+  @pass_time(@position + stretch.length, stretch.ends())
 
   // The ticks ahead keep their times, wherever the stretch ended.
   prove every at in Int(@position)..=Int(end_of_timeline) { @time_at(at) == was.time_at(at) }

@@ -32,12 +32,12 @@ fn Scheduler.forecast(self) -> List<Run> {
       ends: end_of_clock,
       from,
       to,
+      goes_round: course.cues.is_empty() and @loop_region?.start == from,
       held_tempo: course.held_tempo,
       times: @times,
     }
 
-    goes_round = course.cues.is_empty() and @loop_region?.start == from
-    if from < to and not goes_round {
+    if from < to and not run.goes_round {
       run.ends = starts + run.time_to(to)
       course.arrive(to, @map, @loop_region)
     }

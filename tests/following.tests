@@ -1,6 +1,6 @@
 // What's heard at a time.
 
-import downbeat { Heard, Scheduler, SongMap, beats }
+import downbeat { Heard, Scheduler, SongMap, TooLongAgo, beats }
 import ./helpers { delayed_scheduler }
 
 // Gives the position to a thousandth of a beat, since a microsecond holds several ticks.
@@ -14,12 +14,16 @@ fn rounded(distance: downbeat.Beats) -> F64 {
   (F64(Int(distance)) / F64(Int(beats(1))) * 1000.0).round() / 1000.0
 }
 
-test "a loop is followed for years ahead" {
+test "a loop is followed to the tick, behind the playhead and for years ahead" {
   var song = delayed_scheduler()
   song.set_loop(0, beats(4))
   song.play(-1s)
   _ = song.release(3.5s)
   expect song.playhead_time() == 4.5s
+  expect status(song, -0.5s) == "paused 0 at 60, bar 1 + 0"
+  expect status(song, 3.5s) == "playing 3.5 at 60, bar 1 + 3.5"
+  expect song.what_is_heard(3_999_999us).position == beats(4) - 3
+  expect song.what_is_heard(4s).position == 2
   expect status(song, 1_000_000_001.5s) == "playing 1.5 at 60, bar 1 + 1.5"
 }
 
@@ -43,6 +47,45 @@ test "a song that will pause stays paused, unless play calls that off" {
   expect status(song, 10s) == "paused 4 at 60, bar 2 + 0"
   song.play(0.5s)
   expect status(song, 10s) == "playing 10 at 60, bar 3 + 2"
+}
+
+test "a command that runs during a pause shows from the playhead's time" {
+  var song = delayed_scheduler()
+  song.play(-1s)
+  _ = song.release(0.5s)
+  song.pause(:next_bar)
+  _ = song.release(5s)
+  song.jump(beats(8), :now)
+  song.play(7s)
+  expect status(song, 5.5s) == "paused 4 at 60, bar 2 + 0"
+  expect status(song, 6s) == "paused 8 at 60, bar 3 + 0"
+  expect status(song, 8.5s) == "playing 8.5 at 60, bar 3 + 0.5"
+}
+
+test "what was heard keeps the tempo and the bars of its own map" {
+  var song = delayed_scheduler()
+  song.play(-1s)
+  _ = song.release(4.5s)
+  song.set_map(SongMap.new(120, beats(3)))
+  if each(true, false) { _ = song.release(8s) }
+  expect status(song, 5s) == "playing 5 at 60, bar 2 + 1"
+  expect status(song, 6s) == "playing 6.5 at 120, bar 3 + 0.5"
+}
+
+test "a question can go back to ten seconds before the greatest release" {
+  var song = delayed_scheduler()
+  song.play(-1s)
+  _ = song.release(30s)
+  _ = song.release(25s)
+  expect status(song, 20s) == "playing 20 at 60, bar 6 + 0"
+  expect song.what_is_heard(19_999_999us) fails TooLongAgo { earliest: 20s }
+}
+
+test "until the first release, nothing is refused" {
+  var song = delayed_scheduler()
+  song.jump(beats(5), :now)
+  if each(true, false) { song.play(1h) }
+  expect status(song, each(-24h * 365 * 5000, 0s)) == "paused 5 at 60, bar 2 + 1"
 }
 
 test "a bar that's cut short counts as one" {
