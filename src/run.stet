@@ -3,7 +3,10 @@
 // before it ends.
 
 import ./song_map { Timetable }
-import ./units { Beats, FineTime, Position, Tempo, first_stamped }
+import ./units { Beats, FineTime, Position, Tempo, first_stamped, longest_time, stamp }
+
+// The first time that's stamped beyond the clock's range.
+pub const end_of_clock = first_stamped(longest_time + 1us)
 
 // It plays the ticks in from..to, once or lap after lap. If there are none, it's paused.
 pub data Run {
@@ -31,6 +34,25 @@ pub fn heard_in(runs: [Run], time: Duration) -> Heard {
     bar: run.times.bar_number(position),
     into_bar: position - run.times.map.bar_at(position).start,
   }
+}
+
+// A position, and a time at which it's played.
+pub data Line { position: Position, heard_at: Duration }
+
+// The positions that a question is looking for.
+pub type Target = at(Position)
+
+// Returns the first of a target's positions that's played at or after a time, within the clock's
+// range.
+pub fn first_in(runs: [Run], target: Target, time: Duration) -> Line? {
+  since = first_stamped(time)
+  for run in runs[runs.partition_point(each => each.ends <= since)..] {
+    if run.first_tick(target, since) is some(tick) {
+      return if run.time_of(tick) < end_of_clock { run.line_at(tick) } else { none }
+    }
+  }
+
+  none
 }
 
 fn Run.is_playing(self) -> Bool { @from < @to }
@@ -64,4 +86,38 @@ fn Run.tick_before(self, cutoff: FineTime) -> Tick {
     position: @times.position_after(@times.time_to(@from, @held_tempo) + into_lap, @held_tempo),
     lap_starts: latest - into_lap,
   }
+}
+
+fn Run.time_of(self, tick: Tick) -> FineTime { tick.lap_starts + @time_to(tick.position) }
+
+fn Run.line_at(self, tick: Tick) -> Line {
+  Line { position: tick.position, heard_at: stamp(@time_of(tick)) }
+}
+
+// Returns the first of a target's ticks that it plays at or after a time. Every lap is alike, so
+// it's in that time's lap or the next.
+fn Run.first_tick(self, target: Target, since: FineTime) -> Tick? {
+  if not @is_playing() { return none }
+
+  var lap_starts = @starts
+  if since > @starts {
+    passed = @tick_before(since)
+    if @first_position(target, passed.position + 1) is some(position) {
+      return Tick { ..passed, position }
+    }
+
+    lap_starts = passed.lap_starts + @time_to(@to)
+  }
+
+  if lap_starts >= @ends { return none }
+  Tick { position: try @first_position(target, @from), lap_starts }
+}
+
+// Returns the first of a target's positions in what's left of a lap.
+fn Run.first_position(self, target: Target, from: Position) -> Position? {
+  found = match target {
+    :at(position) => position
+  }
+
+  if from <= found < @to { found } else { none }
 }

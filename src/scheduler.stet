@@ -13,7 +13,7 @@ import ./outbox {
 }
 import ./part { Part }
 import ./pattern { Event, Occurrence, Pattern }
-import ./run as runs { Heard, Run }
+import ./run as runs { Heard, Run, end_of_clock }
 import ./song_map { SongMap, Timetable }
 import ./stretch { Stretch }
 import ./units {
@@ -310,6 +310,17 @@ pub fn Scheduler.what_is_heard(self, time: ClockTime) -> Heard fails TooLongAgo 
   @check_remembered(time)
   if time < @playhead_time() { return runs.heard_in(@history.runs, time) }
   runs.heard_in(@forecast(), time)
+}
+
+// Returns the heard_at that an event placed at a position would next have, at or after a time, or
+// none if that's never within the clock's range. A position that the song only reaches in order to
+// jump, turn or pause isn't played.
+pub fn Scheduler.when_played(self, position: Position, from: ClockTime) -> Duration?
+    fails TooLongAgo {
+  @check_remembered(from)
+  found = runs.first_in(@history.runs, :at(position), from)
+    else runs.first_in(@forecast(), :at(position), from)
+  found?.heard_at
 }
 
 // Whether it's paused and has released every ending, so that it's safe to stop calling release.

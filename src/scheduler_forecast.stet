@@ -2,9 +2,6 @@
 
 part of scheduler
 
-// The first time that's stamped beyond the clock's range.
-const end_of_clock = units.first_stamped(units.longest_time + 1us)
-
 // What the waiting commands and the loop can change about the playhead.
 type Course<Value> {
   position: Position,
