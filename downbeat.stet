@@ -35,6 +35,7 @@ pub type Message<Value> = outbox.Message<Value>
 pub type Edge = outbox.Edge
 
 pub type Heard = run.Heard
+pub type Line = run.Line
 pub type TooLongAgo = scheduler.TooLongAgo
 
 // Returns count / per beats, so beats(4) is four beats and beats(1, 3) is a third of one. It's

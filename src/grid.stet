@@ -1,7 +1,7 @@
-// The lines of the song's grid that a command can wait for.
+// The lines of the song's grid that a command can wait for, or a hit can be judged by.
 
 import ./song_map { SongMap }
-import ./units { Beats, Position, one_beat }
+import ./units { Beats, Length, Position, one_beat }
 
 // Each counts from the playhead, so a beat or a bar that has begun to be released is too late, and
 // one that the playhead is exactly on isn't.
@@ -41,6 +41,18 @@ pub fn last_due(when: When, map: SongMap, position: Position) -> Beats {
     :next_beat => position - (position - map.bar_at(position).start) % one_beat
     :next_bar => map.bar_at(position).start
   }
+}
+
+// Returns the last line up to a position. Lines fall at each bar's start, and at every step from
+// there within the bar.
+pub fn line_until(step: Length, map: SongMap, position: Position) -> Position {
+  position - (position - map.bar_at(position).start) % step
+}
+
+// Returns the first line at or after a position.
+pub fn line_from(step: Length, map: SongMap, position: Position) -> Beats {
+  before = line_until(step, map, position)
+  if before == position { position } else { min(before + step, map.bar_at(position).end) }
 }
 
 // The beats from the start up to the end, which the playhead skips for the start.

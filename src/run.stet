@@ -2,8 +2,9 @@
 // Both what has been played and what will be are kept as lists of these, each starting as the one
 // before it ends.
 
+import ./grid
 import ./song_map { Timetable }
-import ./units { Beats, FineTime, Position, Tempo, first_stamped, longest_time, stamp }
+import ./units { Beats, FineTime, Length, Position, Tempo, first_stamped, longest_time, stamp }
 
 // The first time that's stamped beyond the clock's range.
 pub const end_of_clock = first_stamped(longest_time + 1us)
@@ -39,8 +40,8 @@ pub fn heard_in(runs: [Run], time: Duration) -> Heard {
 // A position, and a time at which it's played.
 pub data Line { position: Position, heard_at: Duration }
 
-// The positions that a question is looking for.
-pub type Target = at(Position)
+// The positions that a question is looking for: just one, or the lines that are a step apart.
+pub type Target = at(Position) | lines(Length)
 
 // Returns the first of a target's positions that's played at or after a time, within the clock's
 // range.
@@ -50,6 +51,16 @@ pub fn first_in(runs: [Run], target: Target, time: Duration) -> Line? {
     if run.first_tick(target, since) is some(tick) {
       return if run.time_of(tick) < end_of_clock { run.line_at(tick) } else { none }
     }
+  }
+
+  none
+}
+
+// Returns when the last line before a time is played.
+pub fn last_line_in(runs: [Run], step: Length, time: Duration) -> Duration? {
+  cutoff = first_stamped(time)
+  for run in reverse runs[..runs.partition_point(each => each.starts < cutoff)] {
+    if run.last_line(step, cutoff) is some(tick) { return stamp(run.time_of(tick)) }
   }
 
   none
@@ -117,7 +128,22 @@ fn Run.first_tick(self, target: Target, since: FineTime) -> Tick? {
 fn Run.first_position(self, target: Target, from: Position) -> Position? {
   found = match target {
     :at(position) => position
+    :lines(step) => grid.line_from(step, @times.map, from)
   }
 
   if from <= found < @to { found } else { none }
+}
+
+// Returns the last line that it plays before a time, which has to be after its start. It's in that
+// time's lap or the one before.
+fn Run.last_line(self, step: Length, cutoff: FineTime) -> Tick? {
+  if not @is_playing() { return none }
+
+  passed = @tick_before(cutoff)
+  in_this_lap = grid.line_until(step, @times.map, passed.position)
+  if in_this_lap >= @from { return Tick { ..passed, position: in_this_lap } }
+
+  in_any_lap = grid.line_until(step, @times.map, @to - 1)
+  if in_any_lap < @from or passed.lap_starts == @starts { return none }
+  Tick { position: in_any_lap, lap_starts: passed.lap_starts - @time_to(@to) }
 }

@@ -13,7 +13,7 @@ import ./outbox {
 }
 import ./part { Part }
 import ./pattern { Event, Occurrence, Pattern }
-import ./run as runs { Heard, Run, end_of_clock }
+import ./run as runs { Heard, Line, Run, Target, end_of_clock }
 import ./song_map { SongMap, Timetable }
 import ./stretch { Stretch }
 import ./units {
@@ -318,9 +318,23 @@ pub fn Scheduler.what_is_heard(self, time: ClockTime) -> Heard fails TooLongAgo 
 pub fn Scheduler.when_played(self, position: Position, from: ClockTime) -> Duration?
     fails TooLongAgo {
   @check_remembered(from)
-  found = runs.first_in(@history.runs, :at(position), from)
-    else runs.first_in(@forecast(), :at(position), from)
-  found?.heard_at
+  @first_played(@forecast(), :at(position), from)?.heard_at
+}
+
+// Returns the line that's played nearest to a time, or the first to be played if several are as
+// near. Lines fall at each bar's start and at every step from there within the bar, so a long step
+// gives bar lines. One that's too long ago to ask about doesn't count.
+pub fn Scheduler.nearest_line(self, time: ClockTime, step: Length) -> Line? fails TooLongAgo {
+  @check_remembered(time)
+  forecast = @forecast()
+  next = @first_played(forecast, :lines(step), time)
+  last = runs.last_line_in(forecast, step, time) else runs.last_line_in(@history.runs, step, time)
+  last_at = last else return next
+  if last_at < @history.earliest { return next }
+  if next is some(line) and line.heard_at - time < time - last_at { return next }
+
+  // Several lines may be heard in that microsecond.
+  @first_played(forecast, :lines(step), last_at)
 }
 
 // Whether it's paused and has released every ending, so that it's safe to stop calling release.
@@ -409,6 +423,10 @@ pub fn Scheduler.release(edit self, now: ClockTime) -> List<Message<Value>> {
 
 fn Scheduler.check_remembered(self, time: ClockTime) {
   if time < @history.earliest { fail TooLongAgo { earliest: @history.earliest } }
+}
+
+fn Scheduler.first_played(self, forecast: [Run], target: Target, time: Duration) -> Line? {
+  runs.first_in(@history.runs, target, time) else runs.first_in(forecast, target, time)
 }
 
 fn Scheduler.admit(edit self, pattern: Pattern<Value>) -> PartId {
