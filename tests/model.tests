@@ -1,7 +1,11 @@
 // Compares the scheduler with a plain step sequencer. That plays what's under its playhead, and
-// then steps to the next tick at which anything could happen.
+// then steps to the next tick at which anything could happen. It answers a question by playing on,
+// and then reading through its diary of every step.
 
-import downbeat { Beats, BeatsPerMinute, Event, Message, PartId, When, beats }
+import downbeat {
+  Beats, BeatsPerMinute, Event, Heard, Line, Message, PartId, TooLongAgo, When, beats,
+}
+import random
 import ./session as sessions { Chart, Driver, Riff, Session, Step }
 
 test "each call releases just what a step sequencer would" (seed: u64) {
@@ -17,10 +21,58 @@ test "each call releases just what a step sequencer would" (seed: u64) {
   }
 }
 
+test "each question is answered as a step sequencer's diary would" (seed: u64) {
+  session = Session.new(seed, is_on_grid: each(true, false))
+  var driver = Driver.new(session), model = Model { session, chart: session.chart }
+  var rng = random.new(seed)
+  for step in session.steps {
+    _ = driver.run(step)
+    _ = model.run(step)
+    if rng.below(4) > 0 or model.clock == to_clock(-1h) { continue }
+    expect driver.song.playhead_time() == to_time(model.clock)
+
+    var played = copy model
+    _ = played.wait(20s)
+    for _ in 0..6 {
+      entry = rng.choice(played.diary.last_items(60)) else panic("time has passed")
+      time = match rng.below(4) {
+        0 => model.now + (rng.below(200) - 100) * 125ms
+        1 => to_time(model.clock) + (rng.below(3) - 1) * 1us
+        2 => min(to_time(entry.clock) + (rng.below(3) - 1) * 1us, model.now + 15s)
+        else => model.now + (rng.below(25_000_000) - 11_000_000) * 1us
+      }
+
+      position = entry.position + [Beats(0), 1, entry.length / 2, entry.length][rng.below(4)]
+      spacing = [beats(1), beats(1, 3), beats(3, 2), beats(100)][rng.below(4)]
+      if model.earliest is some(earliest) and time < earliest {
+        expect driver.song.what_is_heard(time) fails TooLongAgo { earliest }
+        expect driver.song.when_played(position, time) fails TooLongAgo { earliest }
+        expect driver.song.nearest_line(time, spacing) fails TooLongAgo { earliest }
+      } else if time > -1h {
+        expect driver.song.what_is_heard(time) == played.heard(time)
+
+        // The diary can't confirm a time beyond its end, but it can show that nothing's sooner.
+        ends = to_time(played.clock)
+        answer = driver.song.when_played(position, time)
+        expected = played.times_of(position).first_where(at => at >= time)
+        expect answer == expected or (expected is none and answer is some(at) and at >= ends)
+
+        line = driver.song.nearest_line(time, spacing)
+        var lines = played.lines(spacing).filter(each => each.heard_at >= (model.earliest else -1h))
+        if line is some(far) and far.heard_at >= ends { lines.push(far) }
+        expect line == lines.min_by(each => max(each.heard_at - time, time - each.heard_at))
+      }
+    }
+  }
+}
+
 type Kind = placed(Beats, Beats) | repeating(When) | once(When)
 data Track { id: Int, riff: Riff, kind: Kind, played: Beats = 0, skipped: Beats = 0 }
 data Held { start: Message<Int>, left: Beats }
 data Request { step: Step, when: When, track: Int }
+
+// A step that was played, or a rest if it has no length.
+data Entry { clock: i128, position: Beats, length: Beats, tempo: BeatsPerMinute, chart: Chart }
 
 data Model {
   session: Session,
@@ -41,6 +93,8 @@ data Model {
   start_count: Int = 0,
   held: List<Held> = [],
   unsent: List<Message<Int>> = [],
+  diary: List<Entry> = [],
+  earliest: Duration? = none,
 }
 
 const clock_per_microsecond = 1_000_000_000_000_000
@@ -81,7 +135,50 @@ fn Model.run(edit self, step: Step) -> List<Message<Int>> {
 fn Model.frontier(self) -> Duration { @now + @session.lookahead + (@session.delays.max() else 0s) }
 
 fn Model.rest(edit self) {
-  if to_time(@clock) < @frontier() { @clock = to_clock(@frontier()) }
+  if to_time(@clock) < @frontier() {
+    @diary.push(@entry(0))
+    @clock = to_clock(@frontier())
+  }
+}
+
+fn Model.entry(self, length: Beats) -> Entry {
+  Entry { clock: @clock, position: @position, length, tempo: @tempo(), chart: @chart }
+}
+
+fn Entry.time_of(self, position: Beats) -> Duration {
+  to_time(@clock + clock_for(position - @position, @tempo))
+}
+
+fn Model.heard(self, time: Duration) -> Heard {
+  entry = @diary.last_where(each => to_time(each.clock) <= time) else panic("it's in the diary")
+  ticks = Int(entry.length).partition_point(n => entry.time_of(entry.position + Beats(n)) <= time)
+  position = entry.position + Beats(max(ticks - 1, 0))
+  (start, _, bar) = bar_around(entry.chart, position)
+  Heard { position, is_playing: ticks > 0, tempo: entry.tempo, bar, into_bar: position - start }
+}
+
+fn Model.times_of(self, position: Beats) -> List<Duration> {
+  @diary
+    .filter(entry => entry.position <= position < entry.position + entry.length)
+    .map(entry => entry.time_of(position))
+}
+
+// Lists every line that was played, in order.
+fn Model.lines(self, spacing: Beats) -> List<Line> {
+  var lines = List<Line>()
+  for entry in @diary {
+    var (position, bar_end, _) = bar_around(entry.chart, entry.position)
+    while position < entry.position + entry.length {
+      if position >= entry.position {
+        lines.push(Line { position, heard_at: entry.time_of(position) })
+      }
+
+      position = min(position + spacing, bar_end)
+      bar_end = bar_around(entry.chart, position).1
+    }
+  }
+
+  lines
 }
 
 fn Model.resume(edit self) {
@@ -96,6 +193,7 @@ fn Model.resume(edit self) {
 
 fn Model.wait(edit self, time: Duration) -> List<Message<Int>> {
   @now += time
+  @earliest = max(@earliest else -1h, @now - 10s)
   while @is_playing and to_time(@clock) < @frontier() {
     @play_tick()
     @move_on(@step_size())
@@ -165,13 +263,16 @@ fn Model.step_size(self) -> Beats {
   size
 }
 
-fn Model.clock_after(self, distance: Beats) -> i128 {
-  @clock + to_clock(1m) * 1_000_000 * Int(distance) / (@tempo().units * Int(beats(1)))
+fn Model.clock_after(self, distance: Beats) -> i128 { @clock + clock_for(distance, @tempo()) }
+
+fn clock_for(distance: Beats, tempo: BeatsPerMinute) -> i128 {
+  to_clock(1m) * 1_000_000 * Int(distance) / (tempo.units * Int(beats(1)))
 }
 
 fn Model.tempo(self) -> BeatsPerMinute { @held_tempo else setting_at(@chart.tempos, @position) }
 
 fn Model.move_on(edit self, distance: Beats) {
+  @diary.push(@entry(distance))
   @clock = @clock_after(distance)
   @position += distance
   for edit track in @tracks { track.played += distance }
@@ -291,26 +392,27 @@ fn Model.past_line(self, when: When, position: Beats) -> Beats {
   }
 }
 
-fn Model.place_in_bar(self, position: Beats) -> Beats { position - @bar_around(position).0 }
+fn Model.place_in_bar(self, position: Beats) -> Beats { position - bar_around(@chart, position).0 }
 
 fn Model.beat_after(self, position: Beats) -> Beats {
-  (start, end) = @bar_around(position)
+  (start, end, _) = bar_around(@chart, position)
   var beat = start
   while beat <= position { beat += beats(1) }
   min(beat, end)
 }
 
-// Counts the bars from the top of the song, as a player would.
-fn Model.bar_around(self, position: Beats) -> (Beats, Beats) {
-  var start = Beats(0)
+// Counts the bars from the top of the song, as a player would. Returns a start, end and number.
+fn bar_around(chart: Chart, position: Beats) -> (Beats, Beats, Int) {
+  var start = Beats(0), number = 1
   loop {
-    var end = start + setting_at(@chart.bar_lengths, start)
-    for (change, _) in @chart.bar_lengths {
+    var end = start + setting_at(chart.bar_lengths, start)
+    for (change, _) in chart.bar_lengths {
       if start < change < end { end = change }
     }
 
-    if position < end { return (start, end) }
+    if position < end { return (start, end, number) }
     start = end
+    number += 1
   }
 }
 
