@@ -1,6 +1,6 @@
 // Checks the rules in NOTES.md from the caller's side, in sessions where anything can happen.
 
-import downbeat { Beats, Event, Message, PartId, Pattern, When, beats }
+import downbeat { Beats, Event, Heard, Line, Message, PartId, Pattern, Scheduler, When, beats }
 import random
 import ./helpers { plain_scheduler }
 import ./session as sessions { Chart, Driver, Riff, Session, Step }
@@ -158,4 +158,65 @@ test "a command misses its line only at the turn of a loop that has none" {
   has_line = start % spacing == 0 or start - start % spacing + spacing < end
   expect not song.is_playing
   expect song.position % spacing == 0 or (song.position == start and not has_line)
+}
+
+test "an event is released with the time that was foretold, and is heard then" (seed: u64) {
+  session = Session.new(seed, is_on_grid: each(true, false))
+  var driver = Driver.new(session), rng = random.new(seed)
+  for step in session.steps {
+    _ = driver.run(step)
+    position = beats(rng.below(48), 3)
+
+    // Ticks behind the playhead can share its microsecond, and are too late for the click.
+    from = driver.song.playhead_time() + 1us
+    foretold = driver.song.when_played(position, from)
+
+    var song = copy driver.song
+    id = song.place(Pattern.new(1, click(1).events), at: position)
+    until = max(from, driver.now) + 20s
+    start = song.release(until)
+      .first_where(message => message.part == id and from <= message.heard_at < until)
+    expect start?.heard_at == if foretold is some(time) and time < until { time } else { none }
+    if start is some(message) {
+      line = driver.song.nearest_line(message.heard_at, step: 1) else panic("a tick is played")
+      expect line.heard_at == message.heard_at
+    }
+  }
+}
+
+fn answers(song: Scheduler<Int>, time: Duration) -> (Heard, Duration?, Line?) {
+  (song.what_is_heard(time), song.when_played(beats(3), time), song.nearest_line(time, beats(1, 2)))
+}
+
+test "no release changes an answer, except by the ten-second limit" (seed: u64) {
+  session = Session.new(seed, is_on_grid: each(true, false))
+  var driver = Driver.new(session), rng = random.new(seed), latest = 0s
+  for step in session.steps {
+    _ = driver.run(step)
+    latest = max(latest, driver.now)
+
+    var song = copy driver.song
+    now = latest + rng.below(60_000_000) * 1us
+    for _ in 0..rng.below(4) { _ = song.release(now - rng.below(60_000_000) * 1us) }
+    _ = song.release(now)
+
+    time = now + (rng.below(20_000_000) - 10_000_000) * 1us
+    (before, after) = (answers(driver.song, time), answers(song, time))
+    expect (before.0, before.1) == (after.0, after.1)
+    expect before.2 == after.2 or (before.2 is some(line) and line.heard_at < now - 10s)
+  }
+}
+
+test "what's heard before the playhead's time never changes" (seed: u64) {
+  session = Session.new(seed, is_on_grid: each(true, false))
+  var driver = Driver.new(session), told = Map<Duration, Heard>(), latest = 0s
+  for step in [Step.wait(0s)] + session.steps {
+    _ = driver.run(step)
+    latest = max(latest, driver.now)
+    told.retain((time, _) => time >= latest - 10s)
+    for time, heard in told { expect driver.song.what_is_heard(time) == heard }
+
+    time = driver.song.playhead_time() - 1us
+    told[time] = driver.song.what_is_heard(time)
+  }
 }
