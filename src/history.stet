@@ -37,8 +37,15 @@ pub fn History.record(edit self, take run: Run) {
   }
 }
 
-// Call this when the map is replaced.
-pub fn History.leave_map(edit self) { @on_this_map = 0 }
+// Call this when the map is replaced. Each run keeps just the part that it played, or a large map
+// that's edited on every frame would be kept hundreds of times.
+pub fn History.leave_map(edit self) {
+  for edit run in @runs[@runs.size - @on_this_map..] {
+    run.times = Frozen.of(run.times.excerpt(run.from, run.to))
+  }
+
+  @on_this_map = 0
+}
 
 // Moves the earliest time on for a release, and drops the runs that ended before it.
 pub fn History.forget(edit self, now: ClockTime) {

@@ -56,3 +56,22 @@ test "a bar that's cut short counts as one" {
   expect [0, 3, 4, 6, 11, 12, 13].map(beat => times.bar_number(beats(beat)))
     == [1, 1, 2, 3, 4, 5, 6]
 }
+
+test "an excerpt has the same times and bars, and only the changes that it needs" {
+  var map = SongMap.new(120, beats(4))
+  for n in 1..100 {
+    map.set_tempo(beats(n), Tempo(60 + n))
+    map.set_bar_length(beats(n), beats(1 + n % 3, 5))
+  }
+
+  whole = Timetable.new(map)
+  from = beats(each(0, 1, 3, 100, 101), 2)
+  excerpt = whole.excerpt(from, from + beats(2))
+  expect excerpt.map.tempos.size <= 4 and excerpt.map.bar_lengths.size <= 4
+
+  at = from + beats(each(0..20), 10)
+  expect excerpt.time_to(at, none) - excerpt.time_to(from, none)
+    == whole.time_to(at, none) - whole.time_to(from, none)
+  expect excerpt.bar_number(at) == whole.bar_number(at)
+  expect excerpt.map.bar_at(at) == map.bar_at(at)
+}

@@ -53,3 +53,23 @@ internal fn Timetable.bar_number(self, position: Position) -> Int {
   section = @map.bar_lengths[index]
   @first_bars[index] + Int(position - section.from) / Int(section.setting)
 }
+
+// Returns a timetable that has the same tempos, bars and bar numbers from one position to another,
+// and leaves out the changes elsewhere.
+internal fn Timetable.excerpt(self, from: Position, to: Position) -> Timetable {
+  require from <= to
+
+  first_bar = index_at(@map.bar_lengths, from)
+  last_bar = index_at(@map.bar_lengths, to)
+  map = SongMap {
+    tempos: first_and(@map.tempos, index_at(@map.tempos, from), index_at(@map.tempos, to)),
+    bar_lengths: first_and(@map.bar_lengths, first_bar, last_bar),
+  }
+
+  Timetable { ..Timetable.new(map), first_bars: first_and(@first_bars, first_bar, last_bar) }
+}
+
+// The first item always stays, because a map has to start at beat 0.
+fn first_and<Item: Plain>(items: [Item], from: Int, through: Int) -> List<Item> {
+  items[..1] + items[max(from, 1)..through + 1]
+}
