@@ -287,7 +287,7 @@ pub fn Scheduler.set_map(edit self, take map: SongMap) {
   // It changes nothing else, except to line up the parts and obey a command that's now due.
   spec parts = (old @parts).map(part => part.lined_up(old map, old @position))
   spec remapped = Scheduler { ..old self, map: old map, parts }
-  claim @has_served(remapped)
+  claim @has_served(Scheduler { ..remapped, times: @times, history: @history })
 
   @history.leave_map()
   @times = Frozen.of(Timetable.new(map))
@@ -523,15 +523,16 @@ fn Scheduler.frontier(self, now: ClockTime) -> Duration { now + @lookahead + @ou
 
 // Lets the clock run on while the playhead stands still.
 fn Scheduler.rest_until(edit self, time: Duration) {
-  if @playhead_time() < time { @pass_time(@position, to_fine(time)) }
+  if @playhead_time() < time {
+    @record(@position, to_fine(time))
+    @position_heard_at = to_fine(time)
+  }
 }
 
-// All time passes here, so the history has no gaps.
-fn Scheduler.pass_time(edit self, to: Position, ends: FineTime) {
+// Call this whenever the playhead's time is about to move, so that the history has no gaps.
+fn Scheduler.record(edit self, to: Position, ends: FineTime) {
   starts = @position_heard_at
   @history.record(Run { starts, ends, from: @position, to, held_tempo: @held_tempo, times: @times })
-  @position = to
-  @position_heard_at = ends
 }
 
 fn Scheduler.play_stretch(edit self, frontier: Duration) {
@@ -568,6 +569,7 @@ fn Scheduler.advance(edit self, frontier: Duration) {
 
   limit = @next_change() - @position
   stretch = Stretch.new(@position_heard_at, @tempo(), limit, frontier)
+  @record(@position + stretch.length, stretch.ends())
   spec was = self
 
   // A stretch has one tempo, so adding up its ticks is the same as multiplying.
@@ -583,7 +585,8 @@ fn Scheduler.advance(edit self, frontier: Duration) {
   @outbox.pass(stretch)
 
   advance_parts(edit @parts, stretch.length)
-  @pass_time(@position + stretch.length, stretch.ends())
+  @position += stretch.length
+  @position_heard_at = stretch.ends()
 
   // The ticks ahead keep their times, wherever the stretch ended.
   prove every at in Int(@position)..=Int(end_of_timeline) { @time_at(at) == was.time_at(at) }
@@ -606,12 +609,7 @@ fn Scheduler.arrive(edit self) {
 fn Scheduler.turn_loop(edit self, region: Loop) {
   claim @keeps_tempo(old self)
   claim not (old @cues).is_empty() or @has_obeyed(old self, :jump(region.start))
-  claim @cues.size == old @cues.size and every index, cue in @cues {
-    was = (old @cues)[index]
-    can_wait = grid.is_ever_due(was.when, @map, region)
-      or any earlier in 0..index { is_jump_at_turn((old @cues)[earlier], @map, region) }
-    identical(cue.command, was.command) and cue.when == if can_wait { was.when } else { :now }
-  }
+  claim is_freed_at_turn(@cues, old @cues, @map, region)
 
   @move_playhead(region.start)
   free_at_turn(edit @cues, @map, region)
@@ -619,6 +617,8 @@ fn Scheduler.turn_loop(edit self, region: Loop) {
 
 // A command would otherwise wait forever in a loop that has no bar line, or no beat.
 fn free_at_turn<Value>(edit cues: List<Cue<Value>>, map: SongMap, region: Loop) {
+  claim is_freed_at_turn(cues, old cues, map, region)
+
   for edit cue in cues {
     if not grid.is_ever_due(cue.when, map, region) { cue.when = :now }
 

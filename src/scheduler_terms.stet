@@ -16,6 +16,21 @@ spec fn Scheduler.is_clear_for(self, command: Command<Value>) -> Bool {
   @is_settled() and (command is not :jump(_) or @cues.is_empty())
 }
 
+// Whether the cues are the same, except that those that can't wait for their lines are now due.
+spec fn is_freed_at_turn<Value>(
+  cues: [Cue<Value>],
+  before: [Cue<Value>],
+  map: SongMap,
+  region: Loop,
+) -> Bool {
+  cues.size == before.size and every index, cue in cues {
+    was = before[index]
+    can_wait = grid.is_ever_due(was.when, map, region)
+      or any earlier in 0..index { is_jump_at_turn(before[earlier], map, region) }
+    identical(cue.command, was.command) and cue.when == if can_wait { was.when } else { :now }
+  }
+}
+
 spec fn is_jump_at_turn<Value>(cue: Cue<Value>, map: SongMap, region: Loop) -> Bool {
   cue.command is :jump(_)
     and (grid.is_due(cue.when, map, region.start) or not grid.is_ever_due(cue.when, map, region))
@@ -104,15 +119,22 @@ spec fn Scheduler.has_taken(
     not was.is_clear_for(command) or @has_obeyed(was, command)
   } else {
     cues = was.cues + [Cue { command, when }]
-    identical(@cues, cues)
-      and identical(self, Scheduler { ..was, cues: @cues, next_part_id: @next_part_id })
+    identical(@cues, cues) and identical(self, Scheduler {
+      ..was,
+      cues: @cues,
+      steering_cues: @steering_cues,
+      next_part_id: @next_part_id,
+    })
   }
 }
 
 // Whether nothing has changed if no command was due, and one that was due by itself has been
 // obeyed.
 spec fn Scheduler.has_served(self, was: Scheduler<Value>) -> Bool {
-  if was.is_settled() { return identical(self, was) }
+  if was.is_settled() {
+    return identical(self, Scheduler { ..was, steering_cues: @steering_cues })
+  }
+
   every index, cue in was.cues {
     rest = Scheduler { ..was, cues: was.cues.without(index) }
     not rest.is_clear_for(cue.command) or @has_obeyed(rest, cue.command)
