@@ -43,14 +43,28 @@ pub fn last_due(when: When, map: SongMap, position: Position) -> Beats {
   }
 }
 
-// Returns the last line up to a position. Lines fall at each bar's start, and at every step from
-// there within the bar.
+// Lines fall at each bar's start, and at every step from there within the bar.
+pub spec fn is_line(step: Length, map: SongMap, position: Position) -> Bool {
+  (position - map.bar_at(position).start) % step == 0
+}
+
+// Returns the last line up to a position.
 pub fn line_until(step: Length, map: SongMap, position: Position) -> Position {
+  claim result <= position
+  claim every at: Position {
+    if result <= at <= position { is_line(step, map, at) == (at == result) }
+  }
+
   position - (position - map.bar_at(position).start) % step
 }
 
 // Returns the first line at or after a position.
 pub fn line_from(step: Length, map: SongMap, position: Position) -> Beats {
+  claim result >= position
+  claim every at: Position {
+    if position <= at <= result { is_line(step, map, at) == (at == result) }
+  }
+
   before = line_until(step, map, position)
   if before == position { position } else { min(before + step, map.bar_at(position).end) }
 }

@@ -3,7 +3,7 @@
 // before it ends.
 
 import ./grid
-import ./song_map { Timetable }
+import ./song_map { Timetable, later_takes_longer, time_between, times_add }
 import ./units { Beats, FineTime, Length, Position, Tempo, first_stamped, longest_time, stamp }
 
 // The first time that's stamped beyond the clock's range.
@@ -46,6 +46,9 @@ pub type Target = at(Position) | lines(Length)
 // Returns the first of a target's positions that's played at or after a time, within the clock's
 // range.
 pub fn first_in(runs: [Run], target: Target, time: Duration) -> Line? {
+  claim if result is some(line) { time <= line.heard_at <= longest_time }
+  claim if result is some(line) and target is :at(position) { line.position == position }
+
   since = first_stamped(time)
   for run in runs[runs.partition_point(each => each.ends <= since)..] {
     if run.first_tick(target, since) is some(tick) {
@@ -83,6 +86,18 @@ pub fn Run.repeats(self, before: Run) -> Bool {
 
 // Returns how far into each lap a position is reached.
 pub fn Run.time_to(self, position: Position) -> FineTime {
+  claim if position >= @from {
+    result == time_between(@times.map, @held_tempo, Int(@from), Int(position))
+  }
+
+  prove if position >= @from {
+    time_between(@times.map, @held_tempo, 0, Int(position))
+        - time_between(@times.map, @held_tempo, 0, Int(@from))
+      == time_between(@times.map, @held_tempo, Int(@from), Int(position))
+  } by {
+    times_add(@times.map, @held_tempo, 0, Int(@from), Int(position))
+  }
+
   @times.time_to(position, @held_tempo) - @times.time_to(@from, @held_tempo)
 }
 
@@ -91,12 +106,31 @@ data Tick { position: Position, lap_starts: FineTime }
 
 // Returns the last tick that it plays before a time, which has to be after its start.
 fn Run.tick_before(self, cutoff: FineTime) -> Tick {
+  require @is_playing() and @starts < min(cutoff, @ends)
+  claim @plays(result)
+  claim @time_of(result) < min(cutoff, @ends) <= result.lap_starts + @time_to(result.position + 1)
+
   latest = min(cutoff, @ends) - 1
+  proof later_takes_longer(@times.map, @held_tempo, Int(@from), Int(@to))
   into_lap = (latest - @starts) % @time_to(@to)
-  Tick {
-    position: @times.position_after(@times.time_to(@from, @held_tempo) + into_lap, @held_tempo),
-    lap_starts: latest - into_lap,
+  position = @times.position_after(@times.time_to(@from, @held_tempo) + into_lap, @held_tempo)
+  proof later_takes_longer(@times.map, @held_tempo, Int(position), Int(@to))
+  prove position >= @from by {
+    if position < @from {
+      later_takes_longer(@times.map, @held_tempo, Int(@from), Int(position) + 1)
+    }
   }
+
+  Tick { position, lap_starts: latest - into_lap }
+}
+
+// Whether a tick is one of its own, in a lap that starts a whole number of laps after it does.
+spec fn Run.plays(self, tick: Tick) -> Bool {
+  lap = time_between(@times.map, @held_tempo, Int(@from), Int(@to))
+  @from <= tick.position < @to
+    and @starts <= tick.lap_starts < @ends
+    and lap > 0
+    and (tick.lap_starts - @starts) % lap == 0
 }
 
 fn Run.time_of(self, tick: Tick) -> FineTime { tick.lap_starts + @time_to(tick.position) }
@@ -108,15 +142,21 @@ fn Run.line_at(self, tick: Tick) -> Line {
 // Returns the first of a target's ticks that it plays at or after a time. Every lap is alike, so
 // it's in that time's lap or the next.
 fn Run.first_tick(self, target: Target, since: FineTime) -> Tick? {
-  if not @is_playing() { return none }
+  claim if result is some(tick) { @plays(tick) and @time_of(tick) >= since }
+  claim if result is some(tick) and target is :at(position) { tick.position == position }
+
+  if not @is_playing() or since >= @ends { return none }
+  proof later_takes_longer(@times.map, @held_tempo, Int(@from), Int(@to))
 
   var lap_starts = @starts
   if since > @starts {
     passed = @tick_before(since)
     if @first_position(target, passed.position + 1) is some(position) {
+      proof later_takes_longer(@times.map, @held_tempo, Int(position), Int(passed.position) + 1)
       return Tick { ..passed, position }
     }
 
+    proof later_takes_longer(@times.map, @held_tempo, Int(@to), Int(passed.position) + 1)
     lap_starts = passed.lap_starts + @time_to(@to)
   }
 

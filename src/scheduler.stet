@@ -14,11 +14,11 @@ import ./outbox {
 import ./part { Part }
 import ./pattern { Event, Occurrence, Pattern }
 import ./run as runs { Heard, Line, Run, Target, end_of_clock }
-import ./song_map { SongMap, Timetable }
+import ./song_map { SongMap, Timetable, time_between, times_add }
 import ./stretch { Stretch }
 import ./units {
   Beats, ClockTime, Delay, FineTime, Length, Position, Tempo, end_of_timeline, nearest_microsecond,
-  stamp, tick_time, to_fine,
+  stamp, to_fine,
 }
 
 pub type Scheduler<Value: Owned + Copy> {
@@ -79,6 +79,16 @@ pub type Scheduler<Value: Owned + Copy> {
     if (old self).is_settled() { @is_settled() }
   }
 
+  // A question is never answered from an old map, or from the wrong commands.
+  claim identical(@times.map, @map)
+  claim every pub method {
+    if (old self).knows_its_course() { @knows_its_course() }
+  }
+
+  // Commands leave the past alone, and only a release moves the limit on asking about it.
+  claim every pub method except [play, release, set_map] { identical(@history, old @history) }
+  claim every pub method except [release] { @history.earliest == old @history.earliest }
+
 type Command<Value> =
   | launch(Part<Value>)
   | stop(PartId)
@@ -120,6 +130,7 @@ pub fn Scheduler.new(
   lookahead: Delay,
 ) -> Scheduler<Value> {
   claim result.outbox.released.is_empty() and result.is_settled()
+  claim result.knows_its_course() and every time: ClockTime { time >= result.history.earliest }
   claim identical(result.map, old map) and result.position == 0 and not result.is_playing
   claim result.lookahead == lookahead and result.outbox.delays == old delays
 
@@ -220,12 +231,12 @@ pub fn Scheduler.play(edit self, now: ClockTime) -> ignorable Duration {
   }
 
   @cues.retain(cue => cue.command is not :pause)
-  @steering_cues.retain(cue => cue.command is not :pause)
   if not @is_playing {
     @relaunch_missed_parts()
     @rest_until(@frontier(now))
   }
 
+  @copy_steering_cues()
   @is_playing = true
   @playhead_time()
 }
@@ -307,6 +318,9 @@ pub fn Scheduler.playhead_time(self) -> Duration { stamp(@position_heard_at) }
 // at or before the time. Each question can go back to ten seconds before the greatest time that
 // release has been given.
 pub fn Scheduler.what_is_heard(self, time: ClockTime) -> Heard fails TooLongAgo {
+  claim fails == (time < @history.earliest)
+  claim if succeeds and time < @playhead_time() { result == runs.heard_in(@history.runs, time) }
+
   @check_remembered(time)
   if time < @playhead_time() { return runs.heard_in(@history.runs, time) }
   runs.heard_in(@forecast(), time)
@@ -317,6 +331,9 @@ pub fn Scheduler.what_is_heard(self, time: ClockTime) -> Heard fails TooLongAgo 
 // jump, turn or pause isn't played.
 pub fn Scheduler.when_played(self, position: Position, from: ClockTime) -> Duration?
     fails TooLongAgo {
+  claim fails == (from < @history.earliest)
+  claim if succeeds and result is some(time) { from <= time <= units.longest_time }
+
   @check_remembered(from)
   @first_played(@forecast(), :at(position), from)?.heard_at
 }
@@ -325,6 +342,11 @@ pub fn Scheduler.when_played(self, position: Position, from: ClockTime) -> Durat
 // near. Lines fall at each bar's start and at every step from there within the bar, so a long step
 // gives bar lines. One that's too long ago to ask about doesn't count.
 pub fn Scheduler.nearest_line(self, time: ClockTime, step: Length) -> Line? fails TooLongAgo {
+  claim fails == (time < @history.earliest)
+  claim if succeeds and result is some(line) {
+    @history.earliest <= line.heard_at <= units.longest_time
+  }
+
   @check_remembered(time)
   forecast = @forecast()
   next = @first_played(forecast, :lines(step), time)
@@ -356,6 +378,7 @@ pub fn Scheduler.is_idle(self) -> Bool {
 pub fn Scheduler.release(edit self, now: ClockTime) -> List<Message<Value>> {
   claim terminates
   claim identical(@outbox.released, old @outbox.released + result)
+  claim @history.earliest == max(old @history.earliest, now - 10s)
 
   // No message is too early, or belongs to an earlier call's window, whatever has been done since.
   claim @outbox.released_until == max(old @outbox.released_until, now + @lookahead)
@@ -456,7 +479,7 @@ fn Scheduler.relaunch_missed_parts(edit self) {
 }
 
 fn Scheduler.run_due_cues(edit self) {
-  claim @is_settled() and @has_served(old self)
+  claim @is_settled() and @has_served(old self) and @knows_its_course()
   claim @keeps_tempo(old self)
 
   while first_due(@cues, @map, @position) is some(index) {
@@ -470,8 +493,10 @@ fn Scheduler.run_due_cues(edit self) {
     @run(@cues.remove(index).command)
   }
 
-  @steering_cues = @cues.filter(cue => cue.steers())
+  @copy_steering_cues()
 }
+
+fn Scheduler.copy_steering_cues(edit self) { @steering_cues = @cues.filter(cue => cue.steers()) }
 
 fn first_due<Value>(cues: [Cue<Value>], map: SongMap, position: Position) -> Int? {
   cues.find_where(cue => grid.is_due(cue.when, map, position))

@@ -2,15 +2,6 @@
 
 part of scheduler
 
-proof fn times_add(map: SongMap, held: Tempo?, from: Int, middle: Int, to: Int) {
-  require 0 <= from <= middle <= to <= Int(end_of_timeline)
-  decreases to
-  claim time_between(map, held, from, to)
-    == time_between(map, held, from, middle) + time_between(map, held, middle, to)
-
-  if to > middle { times_add(map, held, from, middle, to - 1) }
-}
-
 proof fn plays_on<Value: Owned + Copy>(
   first: Scheduler<Value>,
   second: Scheduler<Value>,

@@ -11,6 +11,11 @@ spec fn Scheduler.is_settled(self) -> Bool {
   every cue in @cues { not grid.is_due(cue.when, @map, @position) }
 }
 
+// Whether the forecast has every waiting command that can pause, move or retime the playhead.
+spec fn Scheduler.knows_its_course(self) -> Bool {
+  identical(@steering_cues, @cues.filter(cue => cue.command is :pause | :jump(_) | :hold_tempo(_)))
+}
+
 // Whether no waiting command could run along with this one, as it might where a jump lands.
 spec fn Scheduler.is_clear_for(self, command: Command<Value>) -> Bool {
   @is_settled() and (command is not :jump(_) or @cues.is_empty())
@@ -205,15 +210,6 @@ spec fn Scheduler.time_at(self, position: Int) -> Int {
 
 spec fn Scheduler.microsecond_at(self, position: Int) -> Int {
   nearest_microsecond(@time_at(position))
-}
-
-// Adds up the ticks one at a time, each at its own tempo.
-spec fn time_between(map: SongMap, held: Tempo?, from: Int, to: Int) -> Int {
-  decreases to - from
-
-  last = to - 1
-  if not (0 <= from <= last <= Int(end_of_timeline)) { return 0 }
-  time_between(map, held, from, last) + tick_time(held else map.tempo_at(Beats(last)))
 }
 
 spec fn is_onset<Value>(onset: Onset, parts: [Part<Value>], distance: Position) -> Bool {

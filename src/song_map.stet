@@ -2,7 +2,9 @@
 
 part timetable
 
-import ./units { Beats, FineTime, Length, Position, Tempo, end_of_timeline, one_beat, tick_length }
+import ./units {
+  Beats, FineTime, Length, Position, Tempo, end_of_timeline, one_beat, tick_length, tick_time,
+}
 
 // Each of these lasts until the next one in its list.
 data Section<Setting> { from: Position, setting: Setting }
