@@ -469,7 +469,18 @@ fn Scheduler.cue(edit self, take command: Command<Value>, when: When) {
 
 // This isn't done sooner than play, since another jump or map may put the playhead back on a line.
 fn Scheduler.relaunch_missed_parts(edit self) {
-  for part in take @parts.take() {
+  proved require not @is_playing
+  claim identical(@parts, (old @parts).filter(part => (old self).relaunch_of(part) is none))
+  claim identical(@cues, old @cues + (old @parts).filter_map(part => (old self).relaunch_of(part)))
+
+  spec parts = @parts
+  for done, part in take @parts.take() {
+    invariant identical(@parts, parts[..done].filter(each => (old self).relaunch_of(each) is none))
+    invariant identical(
+      @cues,
+      old @cues + parts[..done].filter_map(each => (old self).relaunch_of(each)),
+    )
+
     if part.missed_line(@map, @position) is some(when) {
       @cues.push(Cue { command: :launch(part), when })
     } else {
