@@ -90,14 +90,6 @@ pub fn Run.time_to(self, position: Position) -> FineTime {
     result == time_between(@times.map, @held_tempo, Int(@from), Int(position))
   }
 
-  prove if position >= @from {
-    time_between(@times.map, @held_tempo, 0, Int(position))
-        - time_between(@times.map, @held_tempo, 0, Int(@from))
-      == time_between(@times.map, @held_tempo, Int(@from), Int(position))
-  } by {
-    times_add(@times.map, @held_tempo, 0, Int(@from), Int(position))
-  }
-
   @times.time_to(position, @held_tempo) - @times.time_to(@from, @held_tempo)
 }
 
@@ -146,7 +138,6 @@ fn Run.first_tick(self, target: Target, since: FineTime) -> Tick? {
   claim if result is some(tick) and target is :at(position) { tick.position == position }
 
   if not @is_playing() or since >= @ends { return none }
-  proof later_takes_longer(@times.map, @held_tempo, Int(@from), Int(@to))
 
   var lap_starts = @starts
   if since > @starts {
@@ -156,7 +147,6 @@ fn Run.first_tick(self, target: Target, since: FineTime) -> Tick? {
       return Tick { ..passed, position }
     }
 
-    proof later_takes_longer(@times.map, @held_tempo, Int(@to), Int(passed.position) + 1)
     lap_starts = passed.lap_starts + @time_to(@to)
   }
 

@@ -475,6 +475,7 @@ fn Scheduler.relaunch_missed_parts(edit self) {
 
   spec parts = @parts
   for done, part in take @parts.take() {
+    // Each part that's done has gone to just one of the two lists.
     invariant identical(@parts, parts[..done].filter(each => (old self).relaunch_of(each) is none))
     invariant identical(
       @cues,

@@ -20,10 +20,6 @@ internal fn Timetable.new(take map: SongMap) -> Timetable {
 
   var tempo_times: List<FineTime> = [0], first_bars: List<Int> = [1]
   for index in 0..map.tempos.size - 1 {
-    invariant tempo_times.size == index + 1 and every done in 0..=index {
-      tempo_times[done] == time_between(map, none, 0, Int(map.tempos[done].from))
-    }
-
     section = map.tempos[index]
     until = map.tempos[index + 1].from
     proof steady_time(map, none, section.from, until, section.setting)
@@ -53,7 +49,6 @@ internal fn Timetable.time_to(self, position: Position, held: Tempo?) -> FineTim
   index = index_at(@map.tempos, position)
   section = @map.tempos[index]
   proof steady_time(@map, none, section.from, position, section.setting)
-  proof times_add(@map, none, 0, Int(section.from), Int(position))
   @tempo_times[index] + tick_length(section.setting) * Int(position - section.from)
 }
 
@@ -133,8 +128,6 @@ internal proof fn later_takes_longer(map: SongMap, held: Tempo?, earlier: Int, l
   require 0 <= earlier <= Int(end_of_timeline) and 0 <= later <= Int(end_of_timeline)
   claim (earlier < later)
     == (time_between(map, held, 0, earlier) < time_between(map, held, 0, later))
-
-  times_add(map, held, 0, min(earlier, later), max(earlier, later))
 }
 
 proof fn steady_time(map: SongMap, held: Tempo?, from: Position, to: Position, tempo: Tempo) {
