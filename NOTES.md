@@ -1,7 +1,13 @@
 # Notes
 
 ## Open questions about the spec
-None.
+- What should happen to a message that a longer delay would put in a window that I've already had?
+  The ticket sends each message the new delay before it's heard, but rule 3 forbids that one, and
+  outranks it. For now it's sent at the first time that hasn't been released, and keeps its
+  `heard_at`. So its device plays it late, by at most what was added to the delay. The other choices
+  are to relax rule 3, or to refuse such a change, which in busy music would be most of them.
+- Should a shorter delay let `play` resume before the playhead's time? The ticket has resuming go by
+  the present delays, but rule 10 has made the pause final up to that time. For now it waits for it.
 
 ## Rules that must always hold
 1. Each time an event comes round, I get it exactly once, and how I space my calls changes nothing
@@ -20,6 +26,10 @@ None.
    commands, what I was told would happen is what happens.
 10. What's heard before the playhead's time never changes, whatever I command later. How I space my
     releases changes no answer, except by the ten-second limit.
+11. If I give no other command, changing an output's delay changes no time at which anything is
+    heard, and no other output's messages.
+12. A change of delay that's refused, or that gives an output the delay that it already has, changes
+    nothing.
 
 ## Other rules
 - A late call releases all that it missed, with the original times, and with no limit.
@@ -54,7 +64,14 @@ None.
 - While paused, a command runs at once if the playhead is on its line, and otherwise waits for play.
 - A pause still delivers what a slower output has already had, so all outputs stop on the same beat.
 - A clock that goes back releases nothing until it has caught up.
-- The outputs, their delays and the lookahead are fixed when the scheduler is made.
+- The number of outputs and the lookahead are fixed when the scheduler is made.
+- A new delay applies at once to each of that output's messages that I haven't been given, even the
+  ending of a note whose start I have. The first open question has the only exception.
+- Changing a delay doesn't move the playhead, so changing it straight back undoes it. Later releases,
+  and starting or resuming, go by the longest delay as it then is, but the playhead's time never goes
+  back.
+- Starting or resuming leaves every output its whole delay after the last window that I've had, even
+  if the clock has gone back.
 - The song pauses at the end of the timeline.
 - While the song plays, the position that's heard is the last tick that's heard at or before the
   time. While it's paused, and before it has ever played, it's where the song stands.
