@@ -31,12 +31,14 @@ pub type Outbox<Value: Owned + Copy> {
   sounding: List<Note<Value>> = [],
   waiting: List<Message<Value>> = [],
 
+  // The latest horizon that release was given.
+  pub readonly released_until: Duration = longest_time * -2,
+
   // Every start that has been made, by its occurrence.
   pub readonly starts: ProofOnly<List<Message<Value>>> = proof_only([]),
 
-  // All that release has returned, and the latest horizon that it was given.
+  // All that release has returned.
   pub readonly released: ProofOnly<List<Message<Value>>> = proof_only([]),
-  pub readonly released_until: ProofOnly<Duration> = proof_only(longest_time * -2),
 }
   // Each occurrence has exactly one start. It has exactly one ending too, unless it's sounding.
   claim @next_occurrence == @starts.size
@@ -153,7 +155,20 @@ spec fn notes_of<Value>(notes: [Note<Value>], occurrence: Int) -> Int {
 }
 
 pub fn Outbox.new(take delays: List<Delay>) -> Outbox<Value> {
-  Outbox { longest_delay: delays.max() else 0s, delays }
+  Outbox { longest_delay: longest_of(delays), delays }
+}
+
+fn longest_of(delays: [Delay]) -> Delay { delays.max() else 0s }
+
+// Changes an output's delay, and with it the time to send each of its messages that's waiting.
+pub fn Outbox.set_delay(edit self, output: Size, delay: Delay) {
+  @delays[output] = delay
+  @longest_delay = longest_of(@delays)
+  for edit message in @waiting {
+    if message.output == output {
+      message.send_at = send_time(message.heard_at, delay, @released_until)
+    }
+  }
 }
 
 // Starts an event at an offset into a stretch. Call pass once all of that stretch's have started.
@@ -175,7 +190,7 @@ pub fn Outbox.start(edit self, part: PartId, event: Event<Value>, stretch: Stret
     part,
     output: event.output,
     value: event.value,
-    send_at: heard_at - @delays[event.output],
+    send_at: send_time(heard_at, @delays[event.output], @released_until),
     heard_at,
   }
 
@@ -211,7 +226,7 @@ pub fn Outbox.pass(edit self, stretch: Stretch) {
     }
 
     if note.remaining < stretch.length {
-      @waiting.push(ending(note.start, stretch.heard_at(note.remaining), @delays))
+      @waiting.push(ending(note.start, stretch.heard_at(note.remaining), @delays, @released_until))
     } else {
       @sounding.push(Note { ..note, remaining: note.remaining - stretch.length })
     }
@@ -234,7 +249,9 @@ pub fn Outbox.cut(edit self, parts: Set<PartId>, heard_at: Duration) {
           + notes_of(@sounding[..index].filter(done => parts.has(done.start.part)), occurrence)
     }
 
-    if parts.has(note.start.part) { @waiting.push(ending(note.start, heard_at, @delays)) }
+    if parts.has(note.start.part) {
+      @waiting.push(ending(note.start, heard_at, @delays, @released_until))
+    }
   }
 
   @sounding.retain(note => not parts.has(note.start.part))
@@ -260,7 +277,7 @@ pub fn Outbox.release(edit self, horizon: Duration) -> List<Message<Value>> {
   // Older occurrences go first, so a note ends before the next one starts at that same instant.
   due.sort_by(message => (message.send_at, message.occurrence, message.edge is :end))
   @released = proof_only(@released + due)
-  @released_until = proof_only(max(@released_until, horizon))
+  @released_until = max(@released_until, horizon)
   proof endings_follow_starts(self)
   proof starts_are_released(self)
   due
@@ -287,8 +304,16 @@ fn ending<Value: Owned>(
   take start: Message<Value>,
   heard_at: Duration,
   delays: [Delay],
+  released_until: Duration,
 ) -> Message<Value> {
-  Message { ..start, edge: :end, send_at: heard_at - delays[start.output], heard_at }
+  send_at = send_time(heard_at, delays[start.output], released_until)
+  Message { ..start, edge: :end, send_at, heard_at }
+}
+
+// A delay that has just been lengthened can reach back into time that has been released. Nothing
+// may turn up there, so such a message is sent as soon after it as can be.
+fn send_time(heard_at: Duration, delay: Delay, released_until: Duration) -> Duration {
+  max(heard_at - delay, released_until)
 }
 
 // A start is sent no later than its ending, so it can't still be waiting, or be behind it in order.

@@ -50,7 +50,7 @@ pub type Scheduler<Value: Owned + Copy> {
   }
 
   claim every pub method {
-    @lookahead == old @lookahead and @outbox.delays == old @outbox.delays
+    @lookahead == old @lookahead and @outbox.delays.size == old @outbox.delays.size
   }
   claim @is_playing or @outbox.is_silent()
 
@@ -67,6 +67,7 @@ pub type Scheduler<Value: Owned + Copy> {
   claim every pub method except [play, release] { @position_heard_at == old @position_heard_at }
 
   // Each setting is changed only by its own calls.
+  claim every pub method except [set_delay] { @outbox.delays == old @outbox.delays }
   claim every pub method except [set_map] { identical(@map, old @map) }
   claim every pub method except [set_loop, clear_loop] { @loop_region == old @loop_region }
   claim every pub method except [set_tempo, follow_map] { @keeps_tempo(old self) }
@@ -107,6 +108,13 @@ pub UnknownOutput is Shown {
   fn text(self) -> Text {
     "an event is for output {@output}, which wasn't given a delay"
   }
+}
+
+// A delay was set for an output that the scheduler wasn't made with.
+pub data NoSuchOutput { output: Int }
+
+pub NoSuchOutput is Shown {
+  fn text(self) -> Text { "there's no output {@output} to set the delay of" }
 }
 
 pub data EmptyLoop {}
@@ -306,6 +314,17 @@ pub fn Scheduler.set_map(edit self, take map: SongMap) {
   for edit part in @parts { part.line_up(@map, @position) }
   @run_due_cues()
 }
+
+// Changes an output's delay at once, for each of its messages that hasn't been released. The song
+// carries on, and every heard_at stays as it is. If a longer delay would put a message in a window
+// that has been released, it's sent just as that window ends.
+pub fn Scheduler.set_delay(edit self, output: Int, delay: Delay) fails NoSuchOutput {
+  if not (0 <= output < @outbox.delays.size) { fail NoSuchOutput { output } }
+  @outbox.set_delay(output, delay)
+}
+
+// Returns each output's present delay, by its number.
+pub fn Scheduler.delays(self) -> [Delay] { @outbox.delays }
 
 // Returns the tempo at the playhead.
 pub fn Scheduler.tempo(self) -> Tempo { @held_tempo else @map.tempo_at(@position) }

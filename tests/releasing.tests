@@ -1,4 +1,6 @@
-import downbeat { EmptyLoop, Pattern, Scheduler, SongMap, StartsTooLate, UnknownOutput, beats }
+import downbeat {
+  EmptyLoop, NoSuchOutput, Pattern, Scheduler, SongMap, StartsTooLate, UnknownOutput, beats,
+}
 import ./helpers { heard, letters, note, plain_scheduler, starts }
 
 test "a message is released once, as it enters the window" {
@@ -90,6 +92,7 @@ test "a pattern with an unknown output is refused whole" {
 
 test "failures say what was wrong" {
   expect "{UnknownOutput { output: 3 }}" == "an event is for output 3, which wasn't given a delay"
+  expect "{NoSuchOutput { output: 3 }}" == "there's no output 3 to set the delay of"
   expect "{StartsTooLate { index: 2 }}" == "event 2 doesn't start before its pattern's end"
   expect "{EmptyLoop {}}" == "a loop has to end after it starts"
 }

@@ -1,0 +1,144 @@
+import downbeat { Event, Message, NoSuchOutput, Pattern, Scheduler, SongMap, beats }
+
+const drum = 0
+const lamp = 1
+
+// A beat lasts a second, and each output has a note for the first half of every beat.
+fn sound_check() -> Scheduler<Text> {
+  var song = Scheduler<Text>.new(SongMap.new(60, beats(4)), [0.1s, 0.75s], lookahead: 0.25s)
+  pulse = Pattern<Text>.new(beats(1), [
+    Event { at: 0, duration: beats(1, 2), output: drum, value: "drum" },
+    Event { at: 0, duration: beats(1, 2), output: lamp, value: "lamp" },
+  ])
+
+  song.launch(pulse, :now)
+  song
+}
+
+// Beat 0 is heard at 0s.
+fn released_at(now: Duration) -> Scheduler<Text> {
+  var song = sound_check()
+  song.play(-1s)
+  _ = song.release(now)
+  song
+}
+
+// "+a 1>2" is a start that's sent at 1s and heard at 2s, and "-a 1>2" is such an ending.
+fn sent(messages: [Message<Text>]) -> Text {
+  messages
+    .map(message => {
+      times = "{message.send_at.float_seconds()}>{message.heard_at.float_seconds()}"
+      "{if message.edge is :start { "+" } else { "-" }}{message.value} {times}"
+    })
+    .join(", ")
+}
+
+test "play goes by a delay that was set before it" {
+  var song = sound_check()
+  song.set_delay(lamp, 1.75s)
+  expect song.delays() == [0.1s, 1.75s]
+  expect song.play(-1s) == 1s
+  expect sent(song.release(0.7s).filter(message => message.heard_at == 1s))
+    == "+lamp -0.75>1, +drum 0.9>1"
+}
+
+test "a new delay applies to the ending of a note whose start was released" {
+  var song = sound_check()
+  song.play(-1s)
+  expect sent(song.release(0.1s)).ends_with("+lamp 0.25>1")
+  song.set_delay(lamp, 0.25s)
+  expect sent(song.release(2s))
+    == "-drum 0.4>0.5, +drum 0.9>1, -lamp 1.25>1.5, -drum 1.4>1.5, +lamp 1.75>2, +drum 1.9>2"
+}
+
+test "a longer delay brings a waiting message into an earlier window" {
+  var song = released_at(0.5s)
+  song.set_delay(drum, 0.2s)
+  expect sent(song.release(0.55s)) == "-lamp 0.75>1.5"
+  expect sent(song.release(0.56s)) == "+drum 0.8>1"
+}
+
+test "commands respond sooner once the longest delay is shortened" {
+  (delay, playhead_time, paused_at) = each((0.25s, 3.75s, 4), (0.75s, 4.25s, 8))
+  var song = released_at(0.5s)
+  song.set_delay(lamp, delay)
+  expect song.when_played(beats(3), from: 0s) == 3s
+  _ = song.release(3.25s)
+  expect song.playhead_time() == playhead_time
+
+  song.pause(:next_bar)
+  heard = song.what_is_heard(10s)
+  expect not heard.is_playing and heard.position == beats(paused_at)
+}
+
+test "a shorter delay holds back the last ending of a pause" {
+  var song = released_at(0.25s)
+  song.pause(:now)
+  song.set_delay(lamp, 0s)
+  expect song.release(1s).all(message => message.output != lamp)
+  expect not song.is_idle()
+  expect sent(song.release(1.01s)) == "-lamp 1.25>1.25"
+  expect song.is_idle()
+}
+
+test "a change that's refused, or is changed straight back, leaves no trace" {
+  var song = released_at(0.5s)
+  output = each(2, -1)
+  expect song.set_delay(output, 0.3s) fails NoSuchOutput { output }
+  song.set_delay(lamp, each(0.5s, 1h))
+  song.set_delay(lamp, 0.75s)
+  expect song.delays() == [0.1s, 0.75s]
+  expect sent(song.release(0.6s)) == "-lamp 0.75>1.5"
+}
+
+test "a message that a longer delay would put in a released window is sent as that ends" {
+  var song = released_at(0.5s)
+  song.set_delay(drum, 0.5s)
+  expect song.release(each(0s, 0.5s)).is_empty()
+  expect sent(song.release(1s)) == "+drum 0.75>1, -lamp 0.75>1.5, -drum 1>1.5"
+}
+
+test "such a message gets its own time back if the delay is shortened again" {
+  var song = released_at(0.5s)
+  song.set_delay(drum, 0.5s)
+  song.set_delay(drum, 0.1s)
+  expect sent(song.release(1s)) == "-lamp 0.75>1.5, +drum 0.9>1"
+}
+
+test "a delay that reaches past the playhead loses no note" {
+  var song = released_at(0.5s)
+  song.set_delay(lamp, 2s)
+  expect song.playhead_time() == 1.5s
+  expect sent(song.release(1s))
+    == "-lamp 0.75>1.5, +lamp 0.75>2, -lamp 0.75>2.5, +drum 0.9>1, +lamp 1>3"
+  expect song.playhead_time() == 3.25s
+}
+
+test "an ending isn't sent before a start that was released with a shorter delay" {
+  var song = released_at(0.25s)  // The lamp's start for beat 1 is sent at 0.25s.
+  song.set_delay(lamp, 2s)
+  song.pause(:now)
+  expect sent(song.release(1s)) == "-lamp 0.5>1.25, +drum 0.9>1, -drum 1.15>1.25"
+  expect song.is_idle()
+}
+
+test "resuming goes by a shorter delay, but not into a pause that's already final" {
+  var song = sound_check()
+  _ = song.release(0s)
+  song.set_delay(lamp, 0s)
+  expect song.playhead_time() == 1s
+
+  (now, resumed_at) = each((0s, 1s), (2s, 2.35s))
+  expect song.play(now) == resumed_at
+}
+
+test "the longest delay that there is can be set, and taken back" {
+  ages = 24h * 365 * 5000
+  var song = sound_check()
+  song.set_delay(lamp, ages)
+  expect song.play(-ages) == 0.25s
+  expect song.release(1us - ages).map(message => message.send_at) == [0.25s - ages]
+  song.set_delay(lamp, 0s)
+  expect sent(song.release(0.1s)) == "+drum 0.15>0.25"
+  expect sent(song.release(0.6s)) == "-drum 0.65>0.75, -lamp 0.75>0.75"
+}
