@@ -229,7 +229,7 @@ pub fn Scheduler.play(edit self, now: ClockTime) -> ignorable Duration {
   claim if not old @is_playing {
     result.micros() == max(
       nearest_microsecond(old @position_heard_at),
-      (now + @lookahead + @outbox.longest_delay).micros(),
+      (max(now + @lookahead, @outbox.released_until) + @outbox.longest_delay).micros(),
     )
   }
 
@@ -412,7 +412,8 @@ pub fn Scheduler.release(edit self, now: ClockTime) -> List<Message<Value>> {
   claim is_in_order(@outbox.released) and is_paired(@outbox.released)
 
   // The playhead gets as far as any output needs, and each start is released with its window.
-  spec needed = (now + old @lookahead + old @outbox.longest_delay).micros()
+  spec horizon = max(now + old @lookahead, old @outbox.released_until)
+  spec needed = (horizon + old @outbox.longest_delay).micros()
   claim nearest_microsecond(@position_heard_at) >= needed
   claim every start in @outbox.starts {
     @outbox.released.any(message => identical(message, start))
@@ -574,8 +575,11 @@ fn Scheduler.move_playhead(edit self, to: Position) {
   @position = to
 }
 
-// What's heard before this time may already be needed by some output.
-fn Scheduler.frontier(self, now: ClockTime) -> Duration { now + @lookahead + @outbox.longest_delay }
+// What's heard before this time may already be needed by some output, even if the clock has gone
+// back since the last release.
+fn Scheduler.frontier(self, now: ClockTime) -> Duration {
+  max(now + @lookahead, @outbox.released_until) + @outbox.longest_delay
+}
 
 // Lets the clock run on while the playhead stands still.
 fn Scheduler.rest_until(edit self, time: Duration) {

@@ -132,6 +132,14 @@ test "resuming goes by a shorter delay, but not into a pause that's already fina
   expect song.play(now) == resumed_at
 }
 
+test "resuming leaves room for a longer delay, even if the clock has gone back" {
+  var song = sound_check()
+  _ = song.release(10s)
+  song.set_delay(lamp, 2s)
+  expect song.play(each(3s, 10s)) == 12.25s
+  expect sent(song.release(10.1s)) == "+lamp 10.25>12.25"
+}
+
 test "the longest delay that there is can be set, and taken back" {
   ages = 24h * 365 * 5000
   var song = sound_check()
