@@ -10,11 +10,12 @@ import ./session as sessions { Chart, Driver, Riff, Session, Step }
 
 test "each call releases just what a step sequencer would" (seed: u64) {
   session = Session.new(seed, is_on_grid: each(true, false))
-  var driver = Driver.new(session), model = Model { session, chart: session.chart }
+  var driver = Driver.new(session), model = Model.new(session)
   for step in session.steps {
     expect driver.run(step) == model.run(step)
     expect driver.resumed_at == model.resumed_at
     expect driver.song.position == model.position
+    expect driver.song.delays() == model.delays
     expect driver.song.tempo() == model.tempo()
     expect driver.song.is_playing == model.is_playing
     expect driver.song.is_idle() == (not model.is_playing and model.unsent.is_empty())
@@ -23,7 +24,7 @@ test "each call releases just what a step sequencer would" (seed: u64) {
 
 test "each question is answered as a step sequencer's diary would" (seed: u64) {
   session = Session.new(seed, is_on_grid: each(true, false))
-  var driver = Driver.new(session), model = Model { session, chart: session.chart }
+  var driver = Driver.new(session), model = Model.new(session)
   var rng = random.new(seed)
   for step in session.steps {
     _ = driver.run(step)
@@ -77,7 +78,9 @@ data Entry { clock: i128, position: Beats, length: Beats, tempo: BeatsPerMinute,
 data Model {
   session: Session,
   chart: Chart,
+  delays: List<Duration>,
   now: Duration = 0s,
+  window_end: Duration = -1h,
   is_playing: Bool = false,
   resumed_at: Duration? = none,
 
@@ -92,9 +95,13 @@ data Model {
   requests: List<Request> = [],
   start_count: Int = 0,
   held: List<Held> = [],
-  unsent: List<Message<Int>> = [],
+  unsent: List<Message<Int>> = [],  // Each gets its send_at only when it's sent.
   diary: List<Entry> = [],
   earliest: Duration? = none,
+}
+
+fn Model.new(session: Session) -> Model {
+  Model { session, chart: session.chart, delays: session.delays }
 }
 
 const clock_per_microsecond = 1_000_000_000_000_000
@@ -122,6 +129,7 @@ fn Model.run(edit self, step: Step) -> List<Message<Int>> {
     :pause(when) | :jump(_, when) | :set_tempo(_, when) | :follow_map(when) => @ask(step, when, 0)
     :set_loop(start, end) => @region = (start, end)
     :clear_loop => @region = none
+    :set_delay(output, delay) => @delays[output] = delay
     :set_map(chart) => {
       @chart = chart
       @line_up(@position)
@@ -132,7 +140,9 @@ fn Model.run(edit self, step: Step) -> List<Message<Int>> {
   []
 }
 
-fn Model.frontier(self) -> Duration { @now + @session.lookahead + (@session.delays.max() else 0s) }
+fn Model.frontier(self) -> Duration {
+  max(@now + @session.lookahead, @window_end) + (@delays.max() else 0s)
+}
 
 fn Model.rest(edit self) {
   if to_time(@clock) < @frontier() {
@@ -203,9 +213,12 @@ fn Model.wait(edit self, time: Duration) -> List<Message<Int>> {
   @rest()
   var due = List<Message<Int>>()
   for message in @unsent.take() {
-    is_due = message.send_at < @now + @session.lookahead
-    if is_due { due.push(message) } else { @unsent.push(message) }
+    send_at = max(message.heard_at - @delays[message.output], @window_end)
+    is_due = send_at < @now + @session.lookahead
+    if is_due { due.push(Message { ..message, send_at }) } else { @unsent.push(message) }
   }
+
+  @window_end = max(@window_end, @now + @session.lookahead)
 
   // The sort is stable, and a start was made before its ending.
   due.sorted_by(message => (message.send_at, message.occurrence))
@@ -364,7 +377,7 @@ fn Model.start_note(edit self, track: Track, event: Event<Int>) {
     part: PartId(track.id),
     output: event.output,
     value: event.value,
-    send_at: heard_at - @session.delays[event.output],
+    send_at: 0s,
     heard_at,
   }
 
@@ -375,8 +388,7 @@ fn Model.start_note(edit self, track: Track, event: Event<Int>) {
 fn Model.end_notes(edit self, should_end: fn(Held) -> Bool) {
   heard_at = to_time(@clock)
   for held in @held.filter(should_end) {
-    send_at = heard_at - @session.delays[held.start.output]
-    @unsent.push(Message { ..held.start, edge: :end, send_at, heard_at })
+    @unsent.push(Message { ..held.start, edge: :end, heard_at })
   }
 
   @held.retain(held => not should_end(held))

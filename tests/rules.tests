@@ -46,16 +46,25 @@ test "every start is followed by exactly one ending" (seed: u64) {
 
 test "messages come in order, in their own window, and early by their output's delay" (seed: u64) {
   session = Session.new(seed, is_on_grid: false)
-  var driver = Driver.new(session), released_until = -1h
+  var driver = Driver.new(session), released_until = -1h, last_sent = -1h
+  var delays = copy session.delays, last_delays = copy session.delays
   for step in session.steps {
+    if step is :set_delay(output, delay) { delays[output] = delay }
     for message in driver.run(step) {
-      expect released_until <= message.send_at < driver.now + session.lookahead
-      expect message.send_at + session.delays[message.output] == message.heard_at
-      released_until = message.send_at
+      expect max(released_until, last_sent) <= message.send_at < driver.now + session.lookahead
+      last_sent = message.send_at
+
+      // It's only late if its delay has grown since the last window, and by no more than that.
+      late = message.send_at + delays[message.output] - message.heard_at
+      if late != 0s {
+        expect 0s < late <= delays[message.output] - last_delays[message.output]
+        expect message.send_at == released_until
+      }
     }
 
-    if step is :wait(_) {
-      released_until = max(released_until, driver.now + session.lookahead)
+    if step is :wait(_) and driver.now + session.lookahead > released_until {
+      released_until = driver.now + session.lookahead
+      last_delays = delays
     }
   }
 }

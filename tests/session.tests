@@ -27,6 +27,7 @@ pub type Step =
   | set_tempo(BeatsPerMinute, When)
   | follow_map(When)
   | set_map(Chart)
+  | set_delay(Int, Duration)
 
 pub data Session { chart: Chart, delays: List<Duration>, lookahead: Duration, steps: List<Step> }
 
@@ -38,14 +39,14 @@ pub fn Session.new(seed: u64, is_on_grid: Bool) -> Session {
     chart: dice.chart(),
     delays: List.filled_by(3, _ => dice.time(6)),
     lookahead: dice.time(4),
-    steps: List.filled_by(80, _ => dice.step()),
+    steps: List.filled_by(87, _ => dice.step()),
   }
 }
 
 type Dice { rng: Rng, is_on_grid: Bool }
 
 fn Dice.step(edit self) -> Step {
-  match @rng.below(24) {
+  match @rng.below(26) {
     0 | 1 => :play
     2 => :pause(@when())
     3 => :place(@riff(), @distance(24), if @rng.below(4) == 0 { none } else { @length(40) })
@@ -62,6 +63,7 @@ fn Dice.step(edit self) -> Step {
     12 => :follow_map(@when())
     13 if not @is_on_grid => :set_map(@chart())
     14 => :wait(-@time(4))
+    15 | 16 => :set_delay(@rng.below(3), if @rng.below(4) == 0 { @time(24) } else { @time(6) })
     else => :wait(@time(24))
   }
 }
@@ -152,6 +154,7 @@ pub fn Driver.run(edit self, step: Step) -> List<Message<Int>> {
     :set_tempo(tempo, when) => @song.set_tempo(tempo, when)
     :follow_map(when) => @song.follow_map(when)
     :set_map(chart) => @song.set_map(to_map(chart))
+    :set_delay(output, delay) => @song.set_delay(output, delay)
   }
 
   []
