@@ -1,6 +1,8 @@
 // Checks the rules in NOTES.md from the caller's side, in sessions where anything can happen.
 
-import downbeat { Beats, Event, Heard, Line, Message, PartId, Pattern, Scheduler, When, beats }
+import downbeat {
+  Beats, Event, Heard, Line, Message, NoSuchOutput, PartId, Pattern, Scheduler, When, beats,
+}
 import random
 import ./helpers { plain_scheduler }
 import ./session as sessions { Chart, Driver, Riff, Session, Step }
@@ -227,5 +229,51 @@ test "what's heard before the playhead's time never changes" (seed: u64) {
 
     time = driver.song.playhead_time() - 1us
     told[time] = driver.song.what_is_heard(time)
+  }
+}
+
+// What's heard before a time, whenever it was sent.
+fn as_heard(messages: [Message<Int>], until: Duration) -> List<Message<Int>> {
+  messages
+    .filter(message => message.heard_at < until)
+    .map(message => Message { ..message, send_at: 0s })
+    .sorted_by(message => message.occurrence)
+}
+
+test "new delays change nothing that's heard, and no other output's messages" (seed: u64) {
+  session = Session.new(seed, is_on_grid: each(true, false))
+  var steady = Driver.new(session), rng = random.new(seed)
+  for step in session.steps[..rng.below(session.steps.size)] { _ = steady.run(step) }
+
+  output = rng.below(3)
+  var nudged = copy steady, expected = List<Message<Int>>(), released = List<Message<Int>>()
+  for wait in List.filled_by(20, _ => (rng.below(8) - 1) * 125ms) + [10s] {
+    nudged.song.set_delay(output, rng.below(3_000_000) * 1us)
+    (plain, changed) = (steady.run(:wait(wait)), nudged.run(:wait(wait)))
+    expect changed.filter(message => message.output != output)
+      == plain.filter(message => message.output != output)
+    expected += plain
+    released += changed
+
+    time = steady.now + (rng.below(10_000_000) - 3_000_000) * 1us
+    expect answers(nudged.song, time) == answers(steady.song, time)
+  }
+
+  expect as_heard(released, until: steady.now) == as_heard(expected, until: steady.now)
+}
+
+test "a delay that's refused, the same or changed straight back changes nothing" (seed: u64) {
+  session = Session.new(seed, is_on_grid: each(true, false))
+  var steady = Driver.new(session), nudged = Driver.new(session), rng = random.new(seed)
+  for step in session.steps {
+    output = rng.below(3)
+    delay = nudged.song.delays()[output]
+    if rng.below(2) == 0 { nudged.song.set_delay(output, rng.below(24) * 125ms) }
+    nudged.song.set_delay(output, delay)
+    expect nudged.song.set_delay(3, 1h) fails NoSuchOutput { output: 3 }
+
+    expect nudged.run(step) == steady.run(step)
+    expect nudged.song.delays() == steady.song.delays()
+    expect nudged.song.playhead_time() == steady.song.playhead_time()
   }
 }
