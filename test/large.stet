@@ -16,13 +16,24 @@ fn new_song() -> Scheduler<Int> {
   Scheduler.new(SongMap.new(120, beats(4)), [5ms, 150ms], lookahead: 100ms)
 }
 
-// Plays for ten minutes, which is 1,200 beats at the usual tempo.
-fn perform(title: Str, take song: Scheduler<Int>, spacing: Duration, notes: Int) {
+// Plays for ten minutes, which is 1,200 beats at the usual tempo. Nudging gives the slower output
+// another delay before each call, and its first one again before the last.
+fn perform(
+  title: Str,
+  take song: Scheduler<Int>,
+  spacing: Duration,
+  notes: Int,
+  is_nudged: Bool = false,
+) {
   began = Clock.monotonic()
   calls = 10m / spacing
   song.play(0s)
   var released = 0
-  for call in 1..=calls { released += song.release(call * spacing).size }
+  for call in 1..=calls {
+    if is_nudged { song.set_delay(1, 150ms - (calls - call) * 37 % 151 * 1ms) }
+    released += song.release(call * spacing).size
+  }
+
   song.pause(:now)
   released += song.release(11m).size
 
@@ -36,6 +47,7 @@ fn main() {
   band.set_loop(0, beats(7))
   perform("200 launched patterns in a loop", band, 10ms, notes: 200 * 4800)
   perform("the same in one late call", band, 10m, notes: 200 * 4800)
+  perform("the same with a new delay at each call", band, 10ms, notes: 200 * 4800, is_nudged: true)
 
   var arrangement = new_song()
   for n in 0..5000 {
