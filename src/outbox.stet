@@ -21,7 +21,8 @@ pub data Message<Value> {
   heard_at: Duration,
 }
 
-// An ending is kept in beats for as long as possible, so that it follows a change of tempo.
+// An ending is kept in beats for as long as possible, so that it follows a change of tempo. The
+// start's send_at isn't used, and doesn't follow a change of delay.
 data Note<Value> { start: Message<Value>, remaining: Beats }
 
 pub type Outbox<Value: Owned + Copy> {
@@ -39,6 +40,9 @@ pub type Outbox<Value: Owned + Copy> {
 
   // All that release has returned.
   pub readonly released: ProofOnly<List<Message<Value>>> = proof_only([]),
+
+  // The delays as they were when released_until last moved.
+  pub readonly released_delays: ProofOnly<List<Delay>>,
 }
   // Each occurrence has exactly one start. It has exactly one ending too, unless it's sounding.
   claim @next_occurrence == @starts.size
@@ -57,24 +61,69 @@ pub type Outbox<Value: Owned + Copy> {
   claim every occurrence, start in @starts { start.occurrence == occurrence }
   claim every message in @released { agrees(message, @starts) }
   claim every message in @waiting { agrees(message, @starts) }
-  claim every note in @sounding { note.start.edge is :start and agrees(note.start, @starts) }
+  claim every note in @sounding { note.start.edge is :start and is_note_of(note, @starts) }
+
+  // No ending is sent before its start, though they may be sent with different delays.
+  claim every message in @released { @starts[message.occurrence].send_at <= message.send_at }
+  claim every start in @starts {
+    start.send_at < @released_until or is_compensated(start, @delays, @released_until)
+  }
 
   // What has been released is in the order to send it.
   claim is_in_order(@released)
-  claim every message in @released {
-    message.send_at < @released_until and is_compensated(message, @delays)
-  }
+  claim every message in @released { message.send_at < @released_until }
 
   // Nothing waits for a time that has been released, and each message allows for its own delay.
   claim every message in @waiting { message.send_at >= @released_until }
-  claim every message in @waiting { is_compensated(message, @delays) }
+  claim every message in @waiting { is_compensated(message, @delays, @released_until) }
+  claim @released_delays.size == @delays.size
+  claim every message in @waiting { has_room(message, @released_delays, @released_until) }
   claim every note in @sounding { note.remaining >= 0 }
   claim every delay in @delays { delay <= @longest_delay }
   claim @longest_delay == 0s or @delays.has(@longest_delay)
 
-pub spec fn is_compensated<Value>(message: Message<Value>, delays: [Delay]) -> Bool {
+// Whether it's sent its output's delay before it's heard, or at the earliest time if there's no
+// room for that.
+pub spec fn is_compensated<Value>(
+  message: Message<Value>,
+  delays: [Delay],
+  earliest: Duration,
+) -> Bool {
   message.output < delays.size
-    and message.send_at.micros() + delays[message.output].micros() == message.heard_at.micros()
+    and if has_room(message, delays, earliest) {
+      message.send_at.micros() + delays[message.output].micros() == message.heard_at.micros()
+    } else {
+      message.send_at == earliest
+    }
+}
+
+// Whether its output's delay fits between a time and when it's heard.
+pub spec fn has_room<Value>(message: Message<Value>, delays: [Delay], earliest: Duration) -> Bool {
+  message.output < delays.size
+    and earliest.micros() + delays[message.output].micros() <= message.heard_at.micros()
+}
+
+// Whether two lists differ only in when one output's messages are sent.
+spec fn is_retimed<Value>(
+  messages: [Message<Value>],
+  before: [Message<Value>],
+  output: Int,
+) -> Bool {
+  messages.size == before.size and every index, message in messages {
+    identical(message, Message { ..before[index], send_at: message.send_at })
+      and (message.output == output or message.send_at == before[index].send_at)
+  }
+}
+
+// Whether one output has a new delay, and nothing else has changed but when its messages are sent.
+pub spec fn Outbox.has_new_delay(self, was: Outbox<Value>, output: Int, delay: Delay) -> Bool {
+  identical(@sounding, was.sounding)
+    and is_retimed(@waiting, was.waiting, output)
+    and is_retimed(@starts, was.starts, output)
+    and @delays.size == was.delays.size
+    and every index, each in @delays {
+      each == if index == output { delay } else { was.delays[index] }
+    }
 }
 
 pub spec fn is_start_of<Value>(
@@ -127,6 +176,11 @@ spec fn agrees<Value>(message: Message<Value>, starts: [Message<Value>]) -> Bool
     and (message.edge is :end or identical(message, starts[message.occurrence]))
 }
 
+spec fn is_note_of<Value>(note: Note<Value>, starts: [Message<Value>]) -> Bool {
+  starts.get(note.start.occurrence) is some(start)
+    and identical(start, Message { ..note.start, send_at: start.send_at })
+}
+
 // Whether nothing that it holds is to be heard after this microsecond.
 pub spec fn Outbox.is_behind(self, heard_at: Int) -> Bool {
   @waiting.all(message => message.heard_at.micros() <= heard_at)
@@ -141,9 +195,9 @@ pub spec fn Outbox.fits(self, stretch: Stretch) -> Bool {
   }
 }
 
-// Whether every output can still be sent something that's to be heard at this microsecond.
+// Whether nothing that's heard at this microsecond was due in any window that has been released.
 pub spec fn Outbox.is_open(self, heard_at: Int) -> Bool {
-  heard_at - @longest_delay.micros() >= @released_until.micros()
+  every delay in @released_delays { heard_at - delay.micros() >= @released_until.micros() }
 }
 
 pub spec fn tally<Value>(messages: [Message<Value>], edge: Edge, occurrence: Int) -> Int {
@@ -155,13 +209,17 @@ spec fn notes_of<Value>(notes: [Note<Value>], occurrence: Int) -> Int {
 }
 
 pub fn Outbox.new(take delays: List<Delay>) -> Outbox<Value> {
-  Outbox { longest_delay: longest_of(delays), delays }
+  Outbox { longest_delay: longest_of(delays), released_delays: proof_only(delays), delays }
 }
 
 fn longest_of(delays: [Delay]) -> Delay { delays.max() else 0s }
 
 // Changes an output's delay, and with it the time to send each of its messages that's waiting.
 pub fn Outbox.set_delay(edit self, output: Size, delay: Delay) {
+  proved require output < @delays.size
+  claim @has_new_delay(old self, output, delay)
+  claim if old @delays[output] == delay { identical(self, old self) }
+
   @delays[output] = delay
   @longest_delay = longest_of(@delays)
   for edit message in @waiting {
@@ -169,6 +227,13 @@ pub fn Outbox.set_delay(edit self, output: Size, delay: Delay) {
       message.send_at = send_time(message.heard_at, delay, @released_until)
     }
   }
+
+  @starts = proof_only(
+    @starts.map(start => {
+      if start.output != output or start.send_at < @released_until { return start }
+      Message { ..start, send_at: send_time(start.heard_at, delay, @released_until) }
+    })
+  )
 }
 
 // Starts an event at an offset into a stretch. Call pass once all of that stretch's have started.
@@ -261,6 +326,8 @@ pub fn Outbox.cut(edit self, parts: Set<PartId>, heard_at: Duration) {
 pub fn Outbox.release(edit self, horizon: Duration) -> List<Message<Value>> {
   claim identical(@released, old @released + result)
   claim @released_until == max(old @released_until, horizon)
+  claim @released_delays
+    == if horizon > old @released_until { @delays } else { old @released_delays }
   claim is_paired(@released)
   claim every start in @starts {
     @released.any(message => identical(message, start)) == (start.send_at < @released_until)
@@ -268,7 +335,9 @@ pub fn Outbox.release(edit self, horizon: Duration) -> List<Message<Value>> {
 
   claim every last: Int { not (old self).is_behind(last) or @is_behind(last) }
   claim every message in result {
-    old @released_until <= message.send_at < horizon and is_compensated(message, @delays)
+    old @released_until <= message.send_at < horizon
+      and is_compensated(message, @delays, old @released_until)
+      and has_room(message, old @released_delays, old @released_until)
   }
 
   var due = @waiting.filter(message => message.send_at < horizon)
@@ -277,6 +346,7 @@ pub fn Outbox.release(edit self, horizon: Duration) -> List<Message<Value>> {
   // Older occurrences go first, so a note ends before the next one starts at that same instant.
   due.sort_by(message => (message.send_at, message.occurrence, message.edge is :end))
   @released = proof_only(@released + due)
+  @released_delays = proof_only(if horizon > @released_until { @delays } else { @released_delays })
   @released_until = max(@released_until, horizon)
   proof endings_follow_starts(self)
   proof starts_are_released(self)

@@ -60,6 +60,7 @@ pub type Scheduler<Value: Owned + Copy> {
   claim every pub method except [release] {
     identical(@outbox.released, old @outbox.released)
       and @outbox.released_until == old @outbox.released_until
+      and @outbox.released_delays == old @outbox.released_delays
       and identical(@origins, old @origins)
   }
 
@@ -141,6 +142,7 @@ pub fn Scheduler.new(
   claim result.knows_its_course() and every time: ClockTime { time >= result.history.earliest }
   claim identical(result.map, old map) and result.position == 0 and not result.is_playing
   claim result.lookahead == lookahead and result.outbox.delays == old delays
+  claim result.outbox.released_delays == old delays
 
   Scheduler { times: Frozen.of(Timetable.new(map)), map, lookahead, outbox: Outbox.new(delays) }
 }
@@ -319,6 +321,15 @@ pub fn Scheduler.set_map(edit self, take map: SongMap) {
 // carries on, and every heard_at stays as it is. If a longer delay would put a message in a window
 // that has been released, it's sent just as that window ends.
 pub fn Scheduler.set_delay(edit self, output: Int, delay: Delay) fails NoSuchOutput {
+  claim fails == (output < 0 or output >= (old self).delays().size)
+  claim if fails or (old self).delays()[output] == delay { identical(self, old self) }
+
+  // Only that output's sending times change. No note is lost, cut short, restarted or moved.
+  claim identical(self, Scheduler { ..old self, outbox: @outbox })
+  claim if succeeds {
+    @outbox.has_new_delay(old @outbox, output, delay) and @delays()[output] == delay
+  }
+
   if not (0 <= output < @outbox.delays.size) { fail NoSuchOutput { output } }
   @outbox.set_delay(output, delay)
 }
@@ -405,7 +416,23 @@ pub fn Scheduler.release(edit self, now: ClockTime) -> List<Message<Value>> {
     old @outbox.released_until <= message.send_at < now + @lookahead
   }
 
-  claim every message in result { is_compensated(message, @outbox.delays) }
+  claim every message in result {
+    is_compensated(message, @outbox.delays, old @outbox.released_until)
+  }
+
+  // No device plays a message early, or later than its delay has grown since the last window.
+  claim every message in result {
+    delay = @outbox.delays[message.output].micros()
+    growth = delay - (old @outbox).released_delays[message.output].micros()
+    0 <= message.send_at.micros() + delay - message.heard_at.micros() <= max(growth, 0)
+  }
+
+  claim @outbox.released_delays
+    == if now + @lookahead > old @outbox.released_until {
+      @outbox.delays
+    } else {
+      old @outbox.released_delays
+    }
 
   // Over all the calls, messages come in order. Each ending comes after its start, is heard no
   // sooner, and has the same part, output and value.
