@@ -471,6 +471,8 @@ pub fn Scheduler.release(edit self, now: ClockTime) -> List<Message<Value>> {
     decreases if @is_playing { max(to_fine(frontier) - @position_heard_at, 0) + 1 } else { 0 }
     invariant old @is_playing or identical(self, old self)
     invariant @keeps_tempo(old self)
+
+    // The stretches so far add up to playing straight on from where the call began.
     invariant every until: Position {
       if (old self).runs_on_to(until, needed) { @position <= until and @has_played(old self) }
     }
