@@ -132,7 +132,8 @@ pub TooLongAgo is Shown {
 }
 
 // Makes a scheduler that's paused at beat 0. Output n takes delays[n] from being sent a message to
-// making it heard. If calls of release are at most the lookahead apart, no message is late.
+// making it heard. If calls of release are at most the lookahead apart, no message is released
+// after its send_at.
 pub fn Scheduler.new(
   take map: SongMap,
   take delays: List<Delay>,
