@@ -216,7 +216,7 @@ pub fn Outbox.new(take delays: List<Delay>) -> Outbox<Value> {
 fn longest_of(delays: [Delay]) -> Delay { delays.max() else 0s }
 
 // Changes an output's delay, and with it the time to send each of its messages that's waiting.
-pub fn Outbox.set_delay(edit self, output: Size, delay: Delay) {
+internal fn Outbox.set_delay(edit self, output: Size, delay: Delay) {
   proved require output < @delays.size
   claim @has_new_delay(old self, output, delay)
   claim if old @delays[output] == delay { identical(self, old self) }
@@ -238,7 +238,13 @@ pub fn Outbox.set_delay(edit self, output: Size, delay: Delay) {
 }
 
 // Starts an event at an offset into a stretch. Call pass once all of that stretch's have started.
-pub fn Outbox.start(edit self, part: PartId, event: Event<Value>, stretch: Stretch, offset: Beats) {
+internal fn Outbox.start(
+  edit self,
+  part: PartId,
+  event: Event<Value>,
+  stretch: Stretch,
+  offset: Beats,
+) {
   proved require 0 <= offset < stretch.length
   proved require @is_open(nearest_microsecond(stretch.starts)) and @fits(stretch)
   claim @fits(stretch)
@@ -267,7 +273,7 @@ pub fn Outbox.start(edit self, part: PartId, event: Event<Value>, stretch: Stret
 }
 
 // Ends the notes that run out during a stretch, and counts the others down.
-pub fn Outbox.pass(edit self, stretch: Stretch) {
+internal fn Outbox.pass(edit self, stretch: Stretch) {
   proved require @is_open(nearest_microsecond(stretch.starts)) and @fits(stretch)
   claim @is_behind(stretch.microsecond_at(Int(stretch.length)))
   claim identical(
@@ -300,7 +306,7 @@ pub fn Outbox.pass(edit self, stretch: Stretch) {
 }
 
 // Ends some parts' notes early.
-pub fn Outbox.cut(edit self, parts: Set<PartId>, heard_at: Duration) {
+internal fn Outbox.cut(edit self, parts: Set<PartId>, heard_at: Duration) {
   proved require @is_open(heard_at.micros()) and @is_behind(heard_at.micros())
   claim @is_behind(heard_at.micros())
   claim identical(@sounding, (old @sounding).filter(note => not parts.has(note.start.part)))

@@ -22,7 +22,7 @@ pub type Part<Value> {
   // One that's launched once starts from its beginning, whatever happens before then.
   claim @mode is not :once(_) or @has_begun or @cursor == 0
 
-pub fn Part.new(
+internal fn Part.new(
   id: PartId,
   take pattern: Pattern<Value>,
   mode: Mode,
