@@ -46,7 +46,7 @@ proof fn origin_is_exact<Value: Owned + Copy>(
   stretch: Stretch,
   origin: Origin<Value>,
 ) {
-  require lists_onsets(onsets, parts, stretch.length)
+  require lists_onsets(onsets, parts, stretch.length) and parts.size <= Int.max_value()
   require every onset in onsets { is_onset(onset, parts, stretch.length) }
 
   spec offset = origin.position - Int(from)
@@ -83,6 +83,9 @@ proof fn one_onset_per_source<Value: Owned + Copy>(
   require lists_onsets(onsets, parts, distance)
     and 0 <= offset < distance
     and 0 <= count <= parts.size
+
+  // A proof's lists can be any size, and lists_onsets only covers the indexes that fit in an Int.
+  require count <= Int.max_value()
   decreases count
   claim onsets.count(onset => is_from(onset, parts[..count], origin, Int(offset)))
     == sources(parts[..count], origin, Int(offset))
