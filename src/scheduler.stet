@@ -81,6 +81,9 @@ pub type Scheduler<Value: Owned + Copy> {
     if (old self).is_settled() { @is_settled() }
   }
 
+  // Jumps stop waiting oldest first, and so do tempos, so none is left to undo a newer one.
+  claim every pub method except [jump, set_tempo, follow_map] { @keeps_order(old self) }
+
   // A question is never answered from an old map, or from the wrong commands.
   claim identical(@times.map, @map)
   claim every pub method {
@@ -263,6 +266,7 @@ pub fn Scheduler.pause(edit self, when: When) {
 // Any part that's moved has its notes ended.
 pub fn Scheduler.jump(edit self, to: Position, when: When) {
   claim @has_taken(old self, :jump(to), when)
+  claim @keeps_order_with(old self, :jump(to), when)
 
   @cue(:jump(to), when)
 }
@@ -290,12 +294,14 @@ pub fn Scheduler.clear_loop(edit self) {
 // Holds one tempo in place of the map's, through loops and jumps, until follow_map.
 pub fn Scheduler.set_tempo(edit self, tempo: Tempo, when: When) {
   claim @has_taken(old self, :hold_tempo(tempo), when)
+  claim @keeps_order_with(old self, :hold_tempo(tempo), when)
 
   @cue(:hold_tempo(tempo), when)
 }
 
 pub fn Scheduler.follow_map(edit self, when: When) {
   claim @has_taken(old self, :hold_tempo(none), when)
+  claim @keeps_order_with(old self, :hold_tempo(none), when)
 
   @cue(:hold_tempo(none), when)
 }

@@ -55,6 +55,35 @@ spec fn Scheduler.keeps_tempo(self, was: Scheduler<Value>) -> Bool {
   was.has_tempo_cue() or (@held_tempo == was.held_tempo and not @has_tempo_cue())
 }
 
+// Whether jumps and tempos have only left from the oldest end, and the tempo that's held is the
+// newest that has left.
+spec fn Scheduler.keeps_order(self, was: Scheduler<Value>) -> Bool {
+  is_tail(jumps_in(@cues), jumps_in(was.cues))
+    and is_tail([@held_tempo] + tempos_in(@cues), [was.held_tempo] + tempos_in(was.cues))
+}
+
+// The same, where a command has just been given, and so is the newest.
+spec fn Scheduler.keeps_order_with(
+  self,
+  was: Scheduler<Value>,
+  command: Command<Value>,
+  when: When,
+) -> Bool {
+  @keeps_order(Scheduler { ..was, cues: was.cues + [Cue { command, when }] })
+}
+
+spec fn jumps_in<Value>(cues: [Cue<Value>]) -> [Position] {
+  cues.flat_map(cue => if cue.command is :jump(to) { [to] } else { [] })
+}
+
+spec fn tempos_in<Value>(cues: [Cue<Value>]) -> [Tempo?] {
+  cues.flat_map(cue => if cue.command is :hold_tempo(tempo) { [tempo] } else { [] })
+}
+
+spec fn is_tail<Item: Exact>(items: [Item], of: [Item]) -> Bool {
+  items.size <= of.size and identical(items, of[of.size - items.size..])
+}
+
 // Whether a command has been carried out, and has changed no setting, part or note that it isn't
 // about.
 spec fn Scheduler.has_obeyed(self, was: Scheduler<Value>, command: Command<Value>) -> Bool {

@@ -1,7 +1,7 @@
 // Checks the rules in NOTES.md from the caller's side, in sessions where anything can happen.
 
 import downbeat {
-  Beats, Event, Heard, Line, Message, NoSuchOutput, PartId, Pattern, Scheduler, When, beats,
+  Beats, Event, Heard, Line, Message, NoSuchOutput, PartId, Pattern, Scheduler, Tempo, When, beats,
 }
 import random
 import ./helpers { plain_scheduler }
@@ -169,6 +169,36 @@ test "a command misses its line only at the turn of a loop that has none" {
   has_line = start % spacing == 0 or start - start % spacing + spacing < end
   expect not song.is_playing
   expect song.position % spacing == 0 or (song.position == start and not has_line)
+}
+
+test "no jump or tempo command takes effect after a newer one of its kind" (seed: u64) {
+  session = Session.new(seed, is_on_grid: each(true, false))
+
+  // Each jump has a section of the song to itself, and each held tempo is its own, above any map's.
+  section = beats(100_000)
+  var driver = Driver.new(session), jumps = 0, last_jump = 0
+  var tempos: List<Tempo?> = [none]  // The one in effect, and then those that were given after it.
+  for index, drawn in session.steps {
+    step: Step = match drawn {
+      :jump(to, when) => :jump(section * (jumps + 1) + to, when)
+      :set_loop(start, end) => :set_loop(section * last_jump + start, section * last_jump + end)
+      :set_tempo(_, when) => :set_tempo(Tempo(400 + index), when)
+      else => drawn
+    }
+
+    if step is :jump(_, _) { jumps += 1 }
+    if step is :set_tempo(tempo, _) { tempos.push(tempo) }
+    if step is :follow_map(_) { tempos.push(none) }
+    _ = driver.run(step)
+
+    jump = Int(driver.song.position) / Int(section)
+    expect jump >= last_jump
+    last_jump = jump
+
+    held: Tempo? = if driver.song.tempo() >= 400 { driver.song.tempo() } else { none }
+    expect tempos.has(held)
+    tempos.remove_range(0, tempos.find(held) else panic("it's there"))
+  }
 }
 
 test "an event is released with the time that was foretold, and is heard then" (seed: u64) {
