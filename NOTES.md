@@ -20,7 +20,8 @@
 5. Events on the same beat are heard together, whatever their outputs' delays.
 6. Times don't drift, however long it plays and however often it loops or changes tempo.
 7. What I ask for at the next beat or bar happens on that beat or bar, and a repeating pattern that
-   a jump then moves stays in step with it. A loop that has no such line is the only exception.
+   a jump then moves stays in step with it. There are two exceptions: a loop that has no such line,
+   and a jump or tempo command that's called off because a newer one of its kind happens first.
 8. A pattern that's made to wait loses no event, and gives none twice.
 9. The answers about what's heard agree with the messages to the microsecond. If I give no more
    commands, what I was told would happen is what happens.
@@ -30,6 +31,7 @@
     heard, and no other output's messages.
 12. A change of delay that's refused, or that gives an output the delay that it already has, changes
     nothing.
+13. A jump or tempo command never takes effect after a newer one of its kind has.
 
 ## Other rules
 - A late call releases all that it missed, with the original times, and with no limit.

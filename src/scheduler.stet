@@ -106,6 +106,10 @@ data Cue<Value> { command: Command<Value>, when: When }
 
 fn Cue.steers(self) -> Bool { @command is not :launch(_) | :stop(_) }
 
+fn Command.calls_off(self, older: Command<Value>) -> Bool {
+  (self is :jump(_) and older is :jump(_)) or (self is :hold_tempo(_) and older is :hold_tempo(_))
+}
+
 pub data UnknownOutput { output: Size }
 
 pub UnknownOutput is Shown {
@@ -263,7 +267,8 @@ pub fn Scheduler.pause(edit self, when: When) {
 }
 
 // Moves the playhead. Placed patterns go with it, and repeating ones keep their place in the bar.
-// Any part that's moved has its notes ended.
+// Any part that's moved has its notes ended. When it happens, it calls off any older jump that's
+// still waiting.
 pub fn Scheduler.jump(edit self, to: Position, when: When) {
   claim @has_taken(old self, :jump(to), when)
   claim @keeps_order_with(old self, :jump(to), when)
@@ -291,7 +296,8 @@ pub fn Scheduler.clear_loop(edit self) {
   @loop_region = none
 }
 
-// Holds one tempo in place of the map's, through loops and jumps, until follow_map.
+// Holds one tempo in place of the map's, through loops and jumps, until follow_map. When either
+// happens, it calls off any older set_tempo or follow_map that's still waiting.
 pub fn Scheduler.set_tempo(edit self, tempo: Tempo, when: When) {
   claim @has_taken(old self, :hold_tempo(tempo), when)
   claim @keeps_order_with(old self, :hold_tempo(tempo), when)
@@ -558,7 +564,7 @@ fn Scheduler.run_due_cues(edit self) {
       not Scheduler { ..old self, cues: (old @cues).without(at) }.is_clear_for(cue.command)
     }
 
-    @run(@cues.remove(index).command)
+    @run(take_command(edit @cues, index))
   }
 
   @copy_steering_cues()
@@ -568,6 +574,18 @@ fn Scheduler.copy_steering_cues(edit self) { @steering_cues = @cues.filter(cue =
 
 fn first_due<Value>(cues: [Cue<Value>], map: SongMap, position: Position) -> Int? {
   cues.find_where(cue => grid.is_due(cue.when, map, position))
+}
+
+// Removes a command that's about to happen, along with the older ones that it calls off.
+fn take_command<Value>(edit cues: List<Cue<Value>>, index: Int) -> Command<Value> {
+  Cue { command, .. } = take cues.remove(index)
+  if cues[..index].any(older => command.calls_off(older.command)) {
+    newer = cues.split_off(index)
+    cues.retain(older => not command.calls_off(older.command))
+    cues.append(newer)
+  }
+
+  command
 }
 
 fn Scheduler.run(edit self, take command: Command<Value>) {

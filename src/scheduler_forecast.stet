@@ -61,7 +61,7 @@ fn Course.arrive(edit self, position: Position, map: SongMap, loop_region: Loop?
   }
 
   while first_due(@cues, map, @position) is some(index) {
-    match @cues.remove(index).command {
+    match take_command(edit @cues, index) {
       :pause => @is_playing = false
       :jump(to) => @position = to
       :hold_tempo(tempo) => @held_tempo = tempo

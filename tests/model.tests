@@ -70,7 +70,7 @@ test "each question is answered as a step sequencer's diary would" (seed: u64) {
 type Kind = placed(Beats, Beats) | repeating(When) | once(When)
 data Track { id: Int, riff: Riff, kind: Kind, played: Beats = 0, skipped: Beats = 0 }
 data Held { start: Message<Int>, left: Beats }
-data Request { step: Step, when: When, track: Int }
+data Request { step: Step, when: When, track: Int, number: Int }
 
 // A step that was played, or a rest if it has no length.
 data Entry { clock: i128, position: Beats, length: Beats, tempo: BeatsPerMinute, chart: Chart }
@@ -92,6 +92,7 @@ data Model {
   held_tempo: BeatsPerMinute? = none,
   track_count: Int = 0,
   tracks: List<Track> = [],
+  request_count: Int = 0,
   requests: List<Request> = [],
   start_count: Int = 0,
   held: List<Held> = [],
@@ -311,13 +312,22 @@ fn Model.arrive(edit self) {
 }
 
 fn Model.ask(edit self, step: Step, when: When, track: Int) {
-  @requests.push(Request { step, when, track })
+  @request_count += 1
+  @requests.push(Request { step, when, track, number: @request_count })
   @grant_requests()
 }
 
 fn Model.grant_requests(edit self) {
   while @requests.find_where(request => @is_on(request.when, @position)) is some(index) {
-    Request { step, track: id, .. } = @requests.remove(index)
+    Request { step, track: id, number, .. } = @requests.remove(index)
+    if step is :jump(_, _) {
+      @requests.retain(other => other.number > number or other.step is not :jump(_, _))
+    } else if step is :set_tempo(_, _) | :follow_map(_) {
+      @requests.retain(
+        other => other.number > number or other.step is not :set_tempo(_, _) | :follow_map(_)
+      )
+    }
+
     match step {
       :place(riff, at, length) =>
         @tracks.push(Track { id, riff, kind: :placed(at, length else riff.length) })

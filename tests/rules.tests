@@ -136,7 +136,7 @@ test "a pattern that's launched once, and isn't stopped, gives each event once" 
   session = Session.new(seed, is_on_grid: each(true, false))
   var steps = session.steps.filter(step => step is not :stop(_, _))
 
-  // A tempo that's still waiting may be very slow, so it's overridden after each wait.
+  // The tempo may be very slow, and each pattern may have to wait for a line.
   for _ in session.steps { steps += [:play, :set_tempo(60, :now), :wait(1s)] }
 
   var driver = Driver.new(session), released = List<Message<Int>>(), riffs = Map<PartId, Riff>()
