@@ -1,5 +1,5 @@
 import downbeat {
-  EmptyLoop, NoSuchOutput, Pattern, Scheduler, SongMap, StartsTooLate, UnknownOutput, beats,
+  EmptyLoop, Event, NoSuchOutput, Pattern, Scheduler, SongMap, StartsTooLate, UnknownOutput, beats,
 }
 import ./helpers { heard, letters, note, plain_scheduler, starts }
 
@@ -95,4 +95,16 @@ test "failures say what was wrong" {
   expect "{NoSuchOutput { output: 3 }}" == "there's no output 3 to set the delay of"
   expect "{StartsTooLate { index: 2 }}" == "event 2 doesn't start before its pattern's end"
   expect "{EmptyLoop {}}" == "a loop has to end after it starts"
+}
+
+test "a note in MIDI's 1,024ths ends before the one that touches it starts" {
+  var song = Scheduler<Text>.new(SongMap.new(120, beats(4)), [0s], lookahead: 0s)
+  legato = Pattern<Text>.new(beats(1), [
+    Event { at: beats(12, 1024), duration: beats(171, 1024), output: 0, value: "a" },
+    Event { at: beats(183, 1024), duration: beats(4), output: 0, value: "b" },
+  ])
+
+  song.place(legato, at: 0)
+  song.play(0s)
+  expect heard(song.release(1s)) == "+a@0.005859 -a@0.089355 +b@0.089355"
 }
