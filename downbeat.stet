@@ -48,3 +48,9 @@ pub fn beats(count: Int, per: Int = 1) -> Beats {
   ticks = count.mul_div(units.ticks_per_beat, per, :half_even) else panic("too many beats to count")
   Beats(ticks)
 }
+
+// A note ends where the one that's written to touch it starts, or one tick sooner, and never later.
+proof fn touching_notes_never_overlap(at: Int, duration: Int, next: Int, per: Int) {
+  require per > 0 and next == at + duration
+  claim 0 <= beats(next, per) - (beats(at, per) + beats(duration, per)) <= 1
+}

@@ -1,7 +1,8 @@
 // Checks the rules in NOTES.md from the caller's side, in sessions where anything can happen.
 
 import downbeat {
-  Beats, Event, Heard, Line, Message, NoSuchOutput, PartId, Pattern, Scheduler, Tempo, When, beats,
+  Beats, Event, Heard, Line, Message, NoSuchOutput, PartId, Pattern, Scheduler, SongMap, Tempo,
+  When, beats,
 }
 import random
 import ./helpers { plain_scheduler }
@@ -68,6 +69,27 @@ test "messages come in order, in their own window, and early by their output's d
       released_until = driver.now + session.lookahead
       last_delays = delays
     }
+  }
+}
+
+test "notes that are written to touch never overlap, in any fraction of a beat" (seed: u64) {
+  var rng = random.new(seed), events = List<Event<Int>>(), units = 0
+  per = [256, 1000, 1024, 1 + rng.below(100_000)][rng.below(4)]
+  for value in 0..40 {
+    count = 1 + rng.below(per)
+    events.push(Event { at: beats(units, per), duration: beats(count, per), output: 0, value })
+    units += count
+  }
+
+  var song = Scheduler<Int>.new(SongMap.new(Tempo(60 + rng.below(300)), beats(4)), [0s], 0s)
+  song.launch(Pattern.new(beats(units, per), events.reversed()), :now)
+  song.play(0s)
+
+  // This is at least two repeats.
+  messages = song.release(81s)
+  expect messages.size > 4 * events.size
+  for index, message in messages {
+    expect message.value == index / 2 % events.size and (message.edge is :start) == (index % 2 == 0)
   }
 }
 
