@@ -32,6 +32,8 @@
 12. A change of delay that's refused, or that gives an output the delay that it already has, changes
     nothing.
 13. A jump or tempo command never takes effect after a newer one of its kind has.
+14. Two notes of one pattern that I write to touch never overlap, whatever fraction of a beat they're
+    in.
 
 ## Other rules
 - A late call releases all that it missed, with the original times, and with no limit.

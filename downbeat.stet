@@ -40,17 +40,19 @@ pub type Line = run.Line
 pub type TooLongAgo = scheduler.TooLongAgo
 
 // Returns count / per beats, so beats(4) is four beats and beats(1, 3) is a third of one. It's
-// exact if per is at most 16 or divides 1920, and otherwise is the nearest 1/5,765,760 of a beat.
+// exact if per is at most 16 or divides 1920, and otherwise goes to the tick before it, so that
+// notes that touch can't overlap. A tick is 1/5,765,760 of a beat.
 pub fn beats(count: Int, per: Int = 1) -> Beats {
   require per > 0
-  claim 2 * (Int(result) * per - count * 5_765_760).abs() <= per
+  claim 0 <= count * 5_765_760 - Int(result) * per < per
 
-  ticks = count.mul_div(units.ticks_per_beat, per, :half_even) else panic("too many beats to count")
+  ticks = count.mul_div(units.ticks_per_beat, per, :floor) else panic("too many beats to count")
   Beats(ticks)
 }
 
 // A note ends where the one that's written to touch it starts, or one tick sooner, and never later.
 proof fn touching_notes_never_overlap(at: Int, duration: Int, next: Int, per: Int) {
-  require per > 0 and next == at + duration
-  claim 0 <= beats(next, per) - (beats(at, per) + beats(duration, per)) <= 1
+  require per > 0 and at >= 0 and duration >= 0 and next == at + duration
+  require next * units.ticks_per_beat <= per * Int(units.end_of_timeline)
+  claim 0 <= Int(beats(next, per)) - Int(beats(at, per)) - Int(beats(duration, per)) <= 1
 }

@@ -5,7 +5,10 @@ test "tuplets and MIDI's ticks add up to exactly a beat" {
   expect beats(1, parts) * parts == beats(1)
 }
 
-test "any other fraction goes to the nearest tick" { expect Int(beats(2, 17)) == 678_325 }
+test "any other fraction goes to the tick before it" {
+  expect Int(beats(2, 17)) == 678_324 and Int(beats(-2, 17)) == -678_325
+  expect Int(beats(171, 1024)) == 962_836 and Int(beats(1, 3)) == 1_921_920
+}
 
 test "beats print as fractions" {
   expect "{beats(3)}, {beats(1, 3)}, {beats(10, 4)}" == "3, 1/3, 2 1/2"
