@@ -150,3 +150,15 @@ test "the longest delay that there is can be set, and taken back" {
   expect sent(song.release(0.1s)) == "+drum 0.15>0.25"
   expect sent(song.release(0.6s)) == "-drum 0.65>0.75, -lamp 0.75>0.75"
 }
+
+test "a mistyped delay is refused, and doesn't run away with the show" {
+  var song = released_at(0.5s)
+  song.set_delay(lamp, 200s) catch _ {}
+  expect song.delays() == [0.1s, 0.75s]
+  expect sent(song.release(0.51s)) == "-lamp 0.75>1.5"
+
+  song.pause(:now)
+  expect song.playhead_time() == 1.51s
+  _ = song.release(2s)
+  expect song.is_idle()
+}
