@@ -329,3 +329,23 @@ test "a delay that's refused, the same or changed straight back changes nothing"
     expect nudged.song.playhead_time() == steady.song.playhead_time()
   }
 }
+
+test "no delay that's asked for holds a pause up by more than five seconds" (seed: u64) {
+  session = Session.new(seed, is_on_grid: each(true, false))
+  lead = session.lookahead + (session.delays.max() else 0s) + 5s
+  var driver = Driver.new(session), rng = random.new(seed), latest = 0s
+  for step in session.steps {
+    // Small steps mustn't add up to a large one either.
+    output = rng.below(3)
+    delay = [driver.song.delays()[output] + 1s, rng.below(300) * 1s, 0s][rng.below(3)]
+    driver.song.set_delay(output, delay) catch _ {}
+    _ = driver.run(step)
+    latest = max(latest, driver.now)
+
+    // The playhead stops on a tick, which at the slowest tempo lasts 105us.
+    var song = copy driver.song
+    song.pause(:now)
+    _ = song.release(latest + lead + 106us)
+    expect song.is_idle() and not song.what_is_heard(latest + lead + 105us).is_playing
+  }
+}
