@@ -1,13 +1,7 @@
 # Notes
 
 ## Open questions about the spec
-- What should happen to a message that a longer delay would put in a window that I've already had?
-  The ticket sends each message the new delay before it's heard, but rule 3 forbids that one, and
-  outranks it. For now it's sent at the first time that hasn't been released, and keeps its
-  `heard_at`. So its device plays it late, by at most what was added to the delay. The other choices
-  are to relax rule 3, or to refuse such a change, which in busy music would be most of them.
-- Should a shorter delay let `play` resume before the playhead's time? The ticket has resuming go by
-  the present delays, but rule 10 has made the pause final up to that time. For now it waits for it.
+There are none.
 
 ## Rules that must always hold
 1. Each time an event comes round, I get it exactly once, and how I space my calls changes nothing
@@ -17,7 +11,9 @@
 3. What I've been given stays true. A tempo change, or any other command, only affects what comes
    after it, and nothing turns up later for a window that I've already had.
 4. I get each message as soon as its time to be sent is within the lookahead, and no sooner.
-5. Events on the same beat are heard together, whatever their outputs' delays.
+5. Events on the same beat are heard together, whatever their outputs' delays. The exception is a
+   message that a longer delay would put in a past window. It's sent as that window ends, and keeps
+   its time of hearing, so its device plays it late.
 6. Times don't drift, however long it plays and however often it loops or changes tempo.
 7. What I ask for at the next beat or bar happens on that beat or bar, and a repeating pattern that
    a jump then moves stays in step with it. There are two exceptions: a loop that has no such line,
@@ -34,6 +30,7 @@
 13. A jump or tempo command never takes effect after a newer one of its kind has.
 14. Two notes of one pattern that I write to touch never overlap, whatever fraction of a beat they're
     in.
+15. After a shorter delay, `play` doesn't resume before the playhead's time.
 
 ## Other rules
 - A late call releases all that it missed, with the original times, and with no limit.
@@ -70,7 +67,7 @@
 - A clock that goes back releases nothing until it has caught up.
 - The number of outputs and the lookahead are fixed when the scheduler is made.
 - A new delay applies at once to each of that output's messages that I haven't been given, even the
-  ending of a note whose start I have. The first open question has the only exception.
+  ending of a note whose start I have. Rule 5 has the only exception.
 - Changing a delay doesn't move the playhead, so changing it straight back undoes it. Later releases,
   and starting or resuming, go by the longest delay as it then is, but the playhead's time never goes
   back.

@@ -28,6 +28,7 @@ pub type StartsTooLate = patterns.StartsTooLate
 pub type Scheduler<Value> = scheduler.Scheduler<Value>
 pub type UnknownOutput = scheduler.UnknownOutput
 pub type NoSuchOutput = scheduler.NoSuchOutput
+pub type DelayTooLong = scheduler.DelayTooLong
 pub type When = grid.When
 pub type Loop = grid.Loop
 pub type EmptyLoop = scheduler.EmptyLoop

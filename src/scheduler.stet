@@ -21,12 +21,16 @@ import ./units {
   stamp, to_fine,
 }
 
+// A longer delay sends the playhead further ahead, and what it passes can't be taken back.
+const delay_headroom = 5s
+
 pub type Scheduler<Value: Owned + Copy> {
   pub readonly map: SongMap,
   times: Frozen<Timetable>,
   held_tempo: Tempo? = none,
   pub readonly loop_region: Loop? = none,
   lookahead: Delay,
+  delay_limit: Duration,
 
   // The playhead. It leads what's being heard by the lookahead plus the longest delay.
   pub readonly position: Position = 0,
@@ -53,6 +57,10 @@ pub type Scheduler<Value: Owned + Copy> {
     @lookahead == old @lookahead and @outbox.delays.size == old @outbox.delays.size
   }
   claim @is_playing or @outbox.is_silent()
+
+  // No run of changes takes a delay past the limit that it was made with.
+  claim every delay in @outbox.delays { delay <= @delay_limit }
+  claim every pub method { @delay_limit == old @delay_limit }
 
   // Commands act at the playhead, which is beyond all that has been released to any output.
   claim @outbox.is_open(nearest_microsecond(@position_heard_at))
@@ -125,6 +133,15 @@ pub NoSuchOutput is Shown {
   fn text(self) -> Text { "there's no output {@output} to set the delay of" }
 }
 
+// A new delay was more than five seconds longer than any that the scheduler was made with.
+pub data DelayTooLong { delay: Duration, limit: Duration }
+
+pub DelayTooLong is Shown {
+  fn text(self) -> Text {
+    "a delay of {@delay} is over this scheduler's limit of {@limit}"
+  }
+}
+
 pub data EmptyLoop {}
 
 pub EmptyLoop is Shown {
@@ -151,8 +168,11 @@ pub fn Scheduler.new(
   claim identical(result.map, old map) and result.position == 0 and not result.is_playing
   claim result.lookahead == lookahead and result.outbox.delays == old delays
   claim result.outbox.released_delays == old delays
+  claim result.delay_limit == ((old delays).max() else 0s) + 5s
 
-  Scheduler { times: Frozen.of(Timetable.new(map)), map, lookahead, outbox: Outbox.new(delays) }
+  outbox = Outbox<Value>.new(delays)
+  delay_limit = outbox.longest_delay + delay_headroom
+  Scheduler { times: Frozen.of(Timetable.new(map)), map, lookahead, delay_limit, outbox }
 }
 
 // Puts a pattern on the song's timeline, where it plays whenever the playhead passes over it. With
@@ -332,9 +352,17 @@ pub fn Scheduler.set_map(edit self, take map: SongMap) {
 
 // Changes an output's delay at once, for each of its messages that hasn't been released. The song
 // carries on, and every heard_at stays as it is. If a longer delay would put a message in a window
-// that has been released, it's sent just as that window ends.
-pub fn Scheduler.set_delay(edit self, output: Int, delay: Delay) fails NoSuchOutput {
-  claim fails == (output < 0 or output >= (old self).delays().size)
+// that has been released, it's sent just as that window ends. A new delay can be at most five
+// seconds longer than the longest that the scheduler was made with.
+pub fn Scheduler.set_delay(edit self, output: Int, delay: Delay) fails NoSuchOutput | DelayTooLong {
+  claim if output < 0 or output >= (old self).delays().size {
+    fails NoSuchOutput
+  } else if delay > @delay_limit {
+    fails DelayTooLong
+  } else {
+    succeeds
+  }
+
   claim if fails or (old self).delays()[output] == delay { identical(self, old self) }
 
   // Only that output's sending times change. No note is lost, cut short, restarted or moved.
@@ -344,6 +372,7 @@ pub fn Scheduler.set_delay(edit self, output: Int, delay: Delay) fails NoSuchOut
   }
 
   if not (0 <= output < @outbox.delays.size) { fail NoSuchOutput { output } }
+  if delay > @delay_limit { fail DelayTooLong { delay, limit: @delay_limit } }
   @outbox.set_delay(output, delay)
 }
 

@@ -1,11 +1,11 @@
-import downbeat { Event, Message, NoSuchOutput, Pattern, Scheduler, SongMap, beats }
+import downbeat { DelayTooLong, Event, Message, NoSuchOutput, Pattern, Scheduler, SongMap, beats }
 
 const drum = 0
 const lamp = 1
 
 // A beat lasts a second, and each output has a note for the first half of every beat.
-fn sound_check() -> Scheduler<Text> {
-  var song = Scheduler<Text>.new(SongMap.new(60, beats(4)), [0.1s, 0.75s], lookahead: 0.25s)
+fn sound_check(lamp_delay: downbeat.Delay = 0.75s) -> Scheduler<Text> {
+  var song = Scheduler<Text>.new(SongMap.new(60, beats(4)), [0.1s, lamp_delay], lookahead: 0.25s)
   pulse = Pattern<Text>.new(beats(1), [
     Event { at: 0, duration: beats(1, 2), output: drum, value: "drum" },
     Event { at: 0, duration: beats(1, 2), output: lamp, value: "lamp" },
@@ -85,7 +85,8 @@ test "a change that's refused, or is changed straight back, leaves no trace" {
   var song = released_at(0.5s)
   output = each(2, -1)
   expect song.set_delay(output, 0.3s) fails NoSuchOutput { output }
-  song.set_delay(lamp, each(0.5s, 1h))
+  expect song.set_delay(lamp, 1h) fails DelayTooLong { .. }
+  song.set_delay(lamp, each(0.5s, 5.75s))
   song.set_delay(lamp, 0.75s)
   expect song.delays() == [0.1s, 0.75s]
   expect sent(song.release(0.6s)) == "-lamp 0.75>1.5"
@@ -142,7 +143,8 @@ test "resuming leaves room for a longer delay, even if the clock has gone back" 
 
 test "the longest delay that there is can be set, and taken back" {
   ages = 24h * 365 * 5000
-  var song = sound_check()
+  var song = sound_check(lamp_delay: ages - each(0s, 5s))
+  song.set_delay(lamp, 0.75s)
   song.set_delay(lamp, ages)
   expect song.play(-ages) == 0.25s
   expect song.release(1us - ages).map(message => message.send_at) == [0.25s - ages]
@@ -153,7 +155,7 @@ test "the longest delay that there is can be set, and taken back" {
 
 test "a mistyped delay is refused, and doesn't run away with the show" {
   var song = released_at(0.5s)
-  song.set_delay(lamp, 200s) catch _ {}
+  expect song.set_delay(lamp, 200s) fails DelayTooLong { delay: 200s, limit: 5.75s }
   expect song.delays() == [0.1s, 0.75s]
   expect sent(song.release(0.51s)) == "-lamp 0.75>1.5"
 
@@ -161,4 +163,29 @@ test "a mistyped delay is refused, and doesn't run away with the show" {
   expect song.playhead_time() == 1.51s
   _ = song.release(2s)
   expect song.is_idle()
+}
+
+test "the limit goes by the delays at the outset, and an unknown output is reported first" {
+  var song = if each(true, false) { sound_check() } else { released_at(0.5s) }
+  expect song.set_delay(drum, 5.750001s) fails DelayTooLong { limit: 5.75s, .. }
+  song.set_delay(drum, 5.75s)
+  expect song.set_delay(lamp, 5.750001s) fails DelayTooLong { limit: 5.75s, .. }
+
+  song.set_delay(drum, 0s)
+  song.set_delay(lamp, 0s)
+  song.set_delay(lamp, 5.75s)
+  expect song.set_delay(2, 200s) fails NoSuchOutput { output: 2 }
+  expect song.delays() == [0s, 5.75s]
+}
+
+test "the largest step that's allowed costs a burst of messages, and five seconds of control" {
+  var song = released_at(0.5s)
+  song.set_delay(lamp, 5.75s)
+  burst = song.release(0.51s)
+  expect burst.size == 11 and burst.all(message => message.send_at == 0.75s)
+
+  song.set_delay(lamp, 0.75s)
+  song.pause(:now)
+  expect song.playhead_time() == 6.51s
+  expect sent(song.release(10s)).ends_with("-drum 6.4>6.5")
 }
