@@ -35,7 +35,6 @@ There are none.
 ## Other rules
 - A late call releases all that it missed, with the original times, and with no limit.
 - There are two kinds of loop: a repeating pattern, and a repeating region of the song.
-- A loop that's set with the playhead on its end doesn't turn.
 - Tempos change in steps, with no ramps.
 - Across a jump, a repeating pattern keeps only its place in the bar, so a two-bar one alternates
   its bars in a loop over a bar's second half.

@@ -1,5 +1,5 @@
-import downbeat { EmptyLoop, Pattern, Scheduler, SongMap, beats }
-import ./helpers { heard, letters, note, plain_scheduler, starts }
+import downbeat { EmptyLoop, Pattern, Position, Scheduler, SongMap, beats }
+import ./helpers { delayed_scheduler, heard, letters, note, plain_scheduler, starts }
 
 test "one call can cover several laps, and none plays the loop's end" {
   var song = plain_scheduler()
@@ -61,6 +61,39 @@ test "a loop that's set with the playhead on its end doesn't turn" {
   song.set_loop(0, beats(1))
   song.play(2s)
   expect starts(song.release(1m)) == "b@2 c@3 d@4"
+}
+
+// This is README.md's way to loop the bar that's being heard.
+fn loop_now(edit song: Scheduler<Text>, start: Position, end: Position) {
+  song.set_loop(start, end)
+  if song.position >= end {
+    song.jump(start + (song.position - end) % (end - start), :now)
+  }
+}
+
+test "a bar that the playhead has left only loops if it jumps back" {
+  var song = delayed_scheduler()
+  song.place(letters("abcdefgh"), at: 0)
+  song.play(-1s)
+  expect starts(song.release(3.2s)) == "a@0 b@1 c@2 d@3 e@4"
+
+  var plain = copy song
+  plain.set_loop(0, beats(4))
+  expect starts(plain.release(8.5s)) == "f@5 g@6 h@7"
+  loop_now(edit song, 0, beats(4))
+  expect starts(song.release(8.5s)) == "b@5 c@6 d@7 a@8 b@9"
+}
+
+test "the same jump loops a bar that the song has paused at the end of" {
+  var song = delayed_scheduler()
+  song.place(letters("abcdefgh"), at: 0)
+  song.play(-1s)
+  _ = song.release(0.5s)
+  song.pause(:next_bar)
+  _ = song.release(9s)
+  loop_now(edit song, 0, beats(4))
+  song.play(9s)
+  expect starts(song.release(13.5s)) == "a@10 b@11 c@12 d@13 a@14"
 }
 
 test "after a jump out of a loop with no bar line, a command waits for the bar again" {
