@@ -52,7 +52,7 @@ pub fn beats(count: Int, per: Int = 1) -> Beats {
 }
 
 // A note ends where the one that's written to touch it starts, or one tick sooner, and never later.
-proof fn touching_notes_never_overlap(at: Int, duration: Int, next: Int, per: Int) {
+pub proof fn touching_notes_never_overlap(at: Int, duration: Int, next: Int, per: Int) {
   require per > 0 and at >= 0 and duration >= 0 and next == at + duration
   require next * units.ticks_per_beat <= per * Int(units.end_of_timeline)
   claim 0 <= Int(beats(next, per)) - Int(beats(at, per)) - Int(beats(duration, per)) <= 1

@@ -268,6 +268,7 @@ pub fn Scheduler.play(edit self, now: ClockTime) -> ignorable Duration {
     if part.mode is :once(line) and not part.has_begun { grid.is_due(line, @map, @position) }
   }
 
+  proof steering_ignores_pauses(@cues)
   @cues.retain(cue => cue.command is not :pause)
   if not @is_playing {
     @relaunch_missed_parts()
@@ -512,7 +513,7 @@ pub fn Scheduler.release(edit self, now: ClockTime) -> List<Message<Value>> {
   while @is_playing and @playhead_time() < frontier {
     decreases if @is_playing { max(to_fine(frontier) - @position_heard_at, 0) + 1 } else { 0 }
     invariant old @is_playing or identical(self, old self)
-    invariant @keeps_tempo(old self)
+    invariant @keeps_tempo(old self) and @keeps_order(old self)
 
     // The stretches so far add up to playing straight on from where the call began.
     invariant every until: Position {
@@ -553,7 +554,10 @@ fn Scheduler.admit(edit self, pattern: Pattern<Value>) -> PartId {
 
 fn Scheduler.cue(edit self, take command: Command<Value>, when: When) {
   claim @is_settled() and @has_taken(old self, old command, when)
+  claim @keeps_order_with(old self, old command, when)
+  claim old command is :jump(_) | :hold_tempo(_) or @keeps_order(old self)
 
+  proof steering_ignores_others(@cues, [Cue { command, when }])
   @cues.push(Cue { command, when })
   @run_due_cues()
 }
@@ -563,8 +567,10 @@ fn Scheduler.relaunch_missed_parts(edit self) {
   proved require not @is_playing
   claim identical(@parts, (old @parts).filter(part => (old self).relaunch_of(part) is none))
   claim identical(@cues, old @cues + (old @parts).filter_map(part => (old self).relaunch_of(part)))
+  claim steers_alike(@cues, old @cues)
 
   spec parts = @parts
+  proof steering_ignores_others(@cues, parts.filter_map(part => (old self).relaunch_of(part)))
   for done, part in take @parts.take() {
     // Each part that's done has gone to just one of the two lists.
     invariant identical(@parts, parts[..done].filter(each => (old self).relaunch_of(each) is none))
@@ -583,16 +589,17 @@ fn Scheduler.relaunch_missed_parts(edit self) {
 
 fn Scheduler.run_due_cues(edit self) {
   claim @is_settled() and @has_served(old self) and @knows_its_course()
-  claim @keeps_tempo(old self)
+  claim @keeps_tempo(old self) and @keeps_order(old self)
 
   while first_due(@cues, @map, @position) is some(index) {
     decreases @cues.size
-    invariant @keeps_tempo(old self)
+    invariant @keeps_tempo(old self) and @keeps_order(old self)
     invariant identical(self, old self) or (not (old self).is_settled() and @has_served(old self))
-    invariant identical(self, old self) or @is_settled() or every at, cue in old @cues {
-      not Scheduler { ..old self, cues: (old @cues).without(at) }.is_clear_for(cue.command)
-    }
+    invariant identical(self, old self)
+      or @is_settled()
+      or every at in 0..(old @cues).size { not (old self).serves_alone(at) }
 
+    proof leaves_in_order(@cues, index, @held_tempo)
     @run(take_command(edit @cues, index))
   }
 
@@ -607,6 +614,9 @@ fn first_due<Value>(cues: [Cue<Value>], map: SongMap, position: Position) -> Int
 
 // Removes a command that's about to happen, along with the older ones that it calls off.
 fn take_command<Value>(edit cues: List<Cue<Value>>, index: Int) -> Command<Value> {
+  claim identical(result, (old cues)[index].command)
+    and identical(cues, left_after(old cues, index))
+
   Cue { command, .. } = take cues.remove(index)
   if cues[..index].any(older => command.calls_off(older.command)) {
     newer = cues.split_off(index)
@@ -618,7 +628,7 @@ fn take_command<Value>(edit cues: List<Cue<Value>>, index: Int) -> Command<Value
 }
 
 fn Scheduler.run(edit self, take command: Command<Value>) {
-  claim @has_obeyed(old self, old command)
+  claim @has_obeyed(old self, old command) and steers_alike(@cues, old @cues)
 
   match take command {
     :launch(part) => {
@@ -628,6 +638,7 @@ fn Scheduler.run(edit self, take command: Command<Value>) {
     }
     :stop(id) => {
       @parts.retain(part => part.id != id)
+      proof steering_ignores_stops(@cues, id)
       @cues.retain(cue => not (cue.command is :launch(part) and part.id == id))
       @outbox.cut(Set.of([id]), @playhead_time())
     }
@@ -682,6 +693,7 @@ fn Scheduler.play_stretch(edit self, frontier: Duration) {
   proved require @is_playing
   claim @position_heard_at > old @position_heard_at or not @is_playing
   claim @keeps_tempo(old self) and (@is_settled() or not (old self).is_settled())
+  claim @keeps_order(old self)
   claim every until: Position {
     if (old self).runs_on_to(until, frontier.micros()) {
       @position <= until and @has_played(old self)
@@ -737,7 +749,7 @@ fn Scheduler.advance(edit self, frontier: Duration) {
 
 // Turns the loop if the playhead has just reached its end, and then runs the commands that are due.
 fn Scheduler.arrive(edit self) {
-  claim @keeps_tempo(old self) and @is_settled()
+  claim @keeps_tempo(old self) and @keeps_order(old self) and @is_settled()
   claim @position_heard_at == old @position_heard_at
   claim if old @loop_region is some(region) and old @position == region.end {
     not (old @cues).is_empty() or @has_obeyed(old self, :jump(region.start))
@@ -750,12 +762,13 @@ fn Scheduler.arrive(edit self) {
 }
 
 fn Scheduler.turn_loop(edit self, region: Loop) {
-  claim @keeps_tempo(old self)
+  claim @keeps_tempo(old self) and @keeps_order(old self)
   claim not (old @cues).is_empty() or @has_obeyed(old self, :jump(region.start))
   claim is_freed_at_turn(@cues, old @cues, @map, region)
 
   @move_playhead(region.start)
   free_at_turn(edit @cues, @map, region)
+  proof steering_ignores_lines(@cues, old @cues)
 }
 
 // A command would otherwise wait forever in a loop that has no bar line, or no beat.

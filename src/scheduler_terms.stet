@@ -72,15 +72,23 @@ spec fn Scheduler.keeps_order_with(
   @keeps_order(Scheduler { ..was, cues: was.cues + [Cue { command, when }] })
 }
 
+// Whether two lists have the same jumps and the same tempos, in the same order.
+spec fn steers_alike<Value>(cues: [Cue<Value>], others: [Cue<Value>]) -> Bool {
+  jumps_in(cues) == jumps_in(others) and tempos_in(cues) == tempos_in(others)
+}
+
 spec fn jumps_in<Value>(cues: [Cue<Value>]) -> [Position] {
+  opaque
   cues.flat_map(cue => if cue.command is :jump(to) { [to] } else { [] })
 }
 
 spec fn tempos_in<Value>(cues: [Cue<Value>]) -> [Tempo?] {
+  opaque
   cues.flat_map(cue => if cue.command is :hold_tempo(tempo) { [tempo] } else { [] })
 }
 
 spec fn is_tail<Item: Exact>(items: [Item], of: [Item]) -> Bool {
+  opaque
   items.size <= of.size and identical(items, of[of.size - items.size..])
 }
 
@@ -150,7 +158,8 @@ spec fn Scheduler.has_taken(
 ) -> Bool {
   if not was.is_settled() { return true }
   if grid.is_due(when, was.map, was.position) {
-    not was.is_clear_for(command) or @has_obeyed(was, command)
+    rest = Scheduler { ..was, cues: survivors(was.cues, command) }
+    not rest.is_clear_for(command) or @has_obeyed(rest, command)
   } else {
     cues = was.cues + [Cue { command, when }]
     identical(@cues, cues) and identical(self, Scheduler {
@@ -163,15 +172,40 @@ spec fn Scheduler.has_taken(
 }
 
 // Whether nothing has changed if no command was due, and one that was due by itself has been
-// obeyed.
+// obeyed, and has called off just the older ones of its kind.
 spec fn Scheduler.has_served(self, was: Scheduler<Value>) -> Bool {
   if was.is_settled() {
     return identical(self, Scheduler { ..was, steering_cues: @steering_cues })
   }
 
   every index, cue in was.cues {
-    rest = Scheduler { ..was, cues: was.cues.without(index) }
-    not rest.is_clear_for(cue.command) or @has_obeyed(rest, cue.command)
+    rest = Scheduler { ..was, cues: left_after(was.cues, index) }
+    not was.serves_alone(index) or @has_obeyed(rest, cue.command)
+  }
+}
+
+// Whether no older command is due, and none that this one leaves waiting could run along with it.
+spec fn Scheduler.serves_alone(self, index: Int) -> Bool {
+  0 <= index < @cues.size
+    and every at in 0..=index {
+      grid.is_due(@cues[at].when, @map, @position) == (at == index)
+    }
+    and Scheduler { ..self, cues: left_after(@cues, index) }.is_clear_for(@cues[index].command)
+}
+
+// The commands that are still waiting once one of them has happened.
+spec fn left_after<Value>(cues: [Cue<Value>], index: Int) -> [Cue<Value>] {
+  require 0 <= index < cues.size
+
+  survivors(cues[..index], cues[index].command) + cues[index + 1..]
+}
+
+// The older commands that a command doesn't call off.
+spec fn survivors<Value>(older: [Cue<Value>], command: Command<Value>) -> [Cue<Value>] {
+  match command {
+    :jump(_) => older.filter(cue => cue.command is not :jump(_))
+    :hold_tempo(_) => older.filter(cue => cue.command is not :hold_tempo(_))
+    :launch(_) | :stop(_) | :pause => older
   }
 }
 
