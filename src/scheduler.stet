@@ -513,6 +513,8 @@ pub fn Scheduler.release(edit self, now: ClockTime) -> List<Message<Value>> {
   while @is_playing and @playhead_time() < frontier {
     decreases if @is_playing { max(to_fine(frontier) - @position_heard_at, 0) + 1 } else { 0 }
     invariant old @is_playing or identical(self, old self)
+
+    // Each stretch serves jumps and tempos in order, so the whole call does.
     invariant @keeps_tempo(old self) and @keeps_order(old self)
 
     // The stretches so far add up to playing straight on from where the call began.
@@ -768,7 +770,6 @@ fn Scheduler.turn_loop(edit self, region: Loop) {
 
   @move_playhead(region.start)
   free_at_turn(edit @cues, @map, region)
-  proof steering_ignores_lines(@cues, old @cues)
 }
 
 // A command would otherwise wait forever in a loop that has no bar line, or no beat.

@@ -120,23 +120,7 @@ proof fn leaves_in_order<Value: Owned + Copy>(cues: [Cue<Value>], index: Int, he
   claim is_tail(jumps_in(left_after(cues, index)), jumps_in(cues))
   claim is_tail([now_held] + tempos_in(left_after(cues, index)), [held] + tempos_in(cues))
 
-  (older, newer) = (cues[..index], cues[index + 1..])
-  prove identical(cues, older + [cues[index]] + newer)
-  steering_joins(older, [cues[index]])
-  steering_joins(older + [cues[index]], newer)
-  steering_joins(survivors(older, command), newer)
-  steering_survives(older, command)
-  steering_of_one(cues[index])
-}
-
-proof fn steering_joins<Value: Owned + Copy>(older: [Cue<Value>], newer: [Cue<Value>]) {
-  claim jumps_in(older + newer) == jumps_in(older) + jumps_in(newer)
-  claim tempos_in(older + newer) == tempos_in(older) + tempos_in(newer)
-}
-
-proof fn steering_of_one<Value: Owned + Copy>(cue: Cue<Value>) {
-  claim jumps_in([cue]) == if cue.command is :jump(to) { [to] } else { [] }
-  claim tempos_in([cue]) == if cue.command is :hold_tempo(tempo) { [tempo] } else { [] }
+  steering_survives(cues[..index], command)
 }
 
 proof fn steering_survives<Value: Owned + Copy>(older: [Cue<Value>], command: Command<Value>) {
@@ -157,10 +141,4 @@ proof fn steering_ignores_pauses<Value: Owned + Copy>(cues: [Cue<Value>]) {
 
 proof fn steering_ignores_stops<Value: Owned + Copy>(cues: [Cue<Value>], id: PartId) {
   claim steers_alike(cues.filter(cue => not (cue.command is :launch(part) and part.id == id)), cues)
-}
-
-proof fn steering_ignores_lines<Value: Owned + Copy>(cues: [Cue<Value>], others: [Cue<Value>]) {
-  require cues.size == others.size
-  require every index, cue in cues { identical(cue.command, others[index].command) }
-  claim steers_alike(cues, others)
 }
