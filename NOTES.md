@@ -1,11 +1,5 @@
 # Notes
 
-## Open questions about the spec
-- Should a placed pattern leave out a last repeat that's only there through rounding? A length that
-  isn't a whole number of ticks is rounded down, so its repeats fall a little short. A pattern of
-  1/1024 of a beat that's placed for one beat starts 1,025 times. For now it does, since a pattern
-  only knows its length in ticks.
-
 ## Rules that must always hold
 1. Each time an event comes round, I get it exactly once, and how I space my calls changes nothing
    about what I get or how it's stamped.
