@@ -1,7 +1,7 @@
 // What's heard at a time.
 
 import downbeat { Heard, Scheduler, SongMap, TooLongAgo, beats }
-import ./helpers { delayed_scheduler }
+import ./helpers { delayed_scheduler, plain_scheduler }
 
 // Gives the position to a thousandth of a beat, since a microsecond holds several ticks.
 fn status(song: Scheduler<Text>, time: Duration) -> Text {
@@ -47,6 +47,16 @@ test "a song that will pause stays paused, unless play calls that off" {
   expect status(song, 10s) == "paused 4 at 60, bar 2 + 0"
   song.play(0.5s)
   expect status(song, 10s) == "playing 10 at 60, bar 3 + 2"
+}
+
+test "a pause that's waiting is judged by where a jump lands" {
+  var song = plain_scheduler()
+  song.play(0s)
+  _ = song.release(1.5s)
+  song.pause(:next_bar)
+  song.jump(beats(17), :now)
+  if each(false, true) { _ = song.release(10s) }
+  expect status(song, 10s) == "paused 20 at 60, bar 6 + 0"
 }
 
 test "a command that runs during a pause shows from the playhead's time" {

@@ -20,6 +20,14 @@ test "a placed note ends where the loop turns, and a launched one rings on" {
   expect heard(song.release(9s)) == "+placed@3 +live@3 -placed@4 -live@6 +placed@7 -placed@8"
 }
 
+test "a pattern of two bars alternates them in a loop over half a bar" {
+  var song = plain_scheduler()
+  song.launch(letters("abcdefgh"), :now)
+  song.set_loop(beats(2), beats(4))
+  song.play(0s)
+  expect starts(song.release(7.5s)) == "a@0 b@1 c@2 d@3 g@4 h@5 c@6 d@7"
+}
+
 test "the next bar is the next that's played, or the turn if the loop has none" {
   (start, expected) = each((3, "a@8"), (4, "a@7"), (5, "a@7"))
   var song = plain_scheduler()

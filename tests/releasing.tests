@@ -51,6 +51,22 @@ test "a placed pattern repeats to fill its length" {
   expect starts(song.release(1m)) == "a@3 b@4 a@5 b@6 a@7"
 }
 
+test "a pattern's repeats go by its length in ticks" {
+  tiny = beats(1, 1024)
+  (length, count) = each((beats(1), 1025), (tiny * 1024, 1024))
+  var song = plain_scheduler()
+  song.place(Pattern.new(tiny, [note("a", 0, duration: 0)]), at: 0, length)
+  song.play(0s)
+  expect song.release(2s).count(message => message.edge is :start) == count
+}
+
+test "a note rings on past its pattern's end, and past the length that it's placed with" {
+  var song = plain_scheduler()
+  song.place(Pattern.new(beats(2), [note("a", 0, duration: 4)]), at: 0, length: beats(3))
+  song.play(0s)
+  expect heard(song.release(60s)) == "+a@0 +a@2 -a@4 -a@6"
+}
+
 test "a pattern that's placed under the playhead plays what's left of it" {
   var song = plain_scheduler()
   song.play(0s)
@@ -95,6 +111,18 @@ test "failures say what was wrong" {
   expect "{NoSuchOutput { output: 3 }}" == "there's no output 3 to set the delay of"
   expect "{StartsTooLate { index: 2 }}" == "event 2 doesn't start before its pattern's end"
   expect "{EmptyLoop {}}" == "a loop has to end after it starts"
+}
+
+test "a refused delay and a refused question each say what the limit is" {
+  var song = plain_scheduler(), errors = List<Text>()
+  song.play(0s)
+  song.set_delay(0, 6s) catch e { errors.push("{e}") }
+  _ = song.release(30s)
+  _ = song.what_is_heard(19s) catch e { errors.push("{e}") }
+  expect errors == [
+    "a delay of 6s is over this scheduler's limit of 5s",
+    "what was heard before 20s has been forgotten",
+  ]
 }
 
 test "a note in MIDI's 1,024ths ends before the one that touches it starts" {
