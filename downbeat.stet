@@ -2,6 +2,7 @@
 
 pub module
 
+import ./src/errors
 import ./src/grid
 import ./src/outbox
 import ./src/pattern as patterns
@@ -26,19 +27,19 @@ pub type Pattern<Value> = patterns.Pattern<Value>
 pub type StartsTooLate = patterns.StartsTooLate
 
 pub type Scheduler<Value> = scheduler.Scheduler<Value>
-pub type UnknownOutput = scheduler.UnknownOutput
-pub type NoSuchOutput = scheduler.NoSuchOutput
-pub type DelayTooLong = scheduler.DelayTooLong
+pub type UnknownOutput = errors.UnknownOutput
+pub type NoSuchOutput = errors.NoSuchOutput
+pub type DelayTooLong = errors.DelayTooLong
 pub type When = grid.When
 pub type Loop = grid.Loop
-pub type EmptyLoop = scheduler.EmptyLoop
+pub type EmptyLoop = errors.EmptyLoop
 pub type PartId = outbox.PartId
 pub type Message<Value> = outbox.Message<Value>
 pub type Edge = outbox.Edge
 
 pub type Heard = run.Heard
 pub type Line = run.Line
-pub type TooLongAgo = scheduler.TooLongAgo
+pub type TooLongAgo = errors.TooLongAgo
 
 // Returns count / per beats, so beats(4) is four beats and beats(1, 3) is a third of one. It's
 // exact if per is at most 16 or divides 1920, and otherwise goes to the tick before it, so that
