@@ -4,7 +4,7 @@
 // ahead of it is still in beats. Commands only act at the playhead, so they can't contradict what
 // has been released, and every output hears them at the same point in the music.
 
-part scheduler_forecast, scheduler_lemmas, scheduler_terms
+part scheduler_lemmas, scheduler_questions, scheduler_terms
 
 import ./errors { DelayTooLong, EmptyLoop, NoSuchOutput, TooLongAgo, UnknownOutput }
 import ./grid { Loop, When }
@@ -351,51 +351,6 @@ pub fn Scheduler.tempo(self) -> Tempo { @held_tempo else @map.tempo_at(@position
 // on, each question is answered by what will happen if no more commands are given.
 pub fn Scheduler.playhead_time(self) -> Duration { stamp(@position_heard_at) }
 
-// Returns where the song is at a time of hearing. While it plays, that's the last tick that's heard
-// at or before the time. Each question can go back to ten seconds before the greatest time that
-// release has been given.
-pub fn Scheduler.what_is_heard(self, time: ClockTime) -> Heard fails TooLongAgo {
-  claim fails == (time < @history.earliest)
-  claim if succeeds and time < @playhead_time() { result == runs.heard_in(@history.runs, time) }
-
-  @check_remembered(time)
-  if time < @playhead_time() { return runs.heard_in(@history.runs, time) }
-  runs.heard_in(@forecast(), time)
-}
-
-// Returns the heard_at that an event placed at a position would next have, at or after a time, or
-// none if that's never within the clock's range. A position that the song only reaches in order to
-// jump, turn or pause isn't played.
-pub fn Scheduler.when_played(self, position: Position, from: ClockTime) -> Duration?
-    fails TooLongAgo {
-  claim fails == (from < @history.earliest)
-  claim if succeeds and result is some(time) { from <= time <= units.longest_time }
-
-  @check_remembered(from)
-  @first_played(@forecast(), :at(position), from)?.heard_at
-}
-
-// Returns the line that's played nearest to a time, or the first to be played if several are as
-// near. Lines fall at each bar's start and at every step from there within the bar, so a long step
-// gives bar lines. One that's too long ago to ask about doesn't count.
-pub fn Scheduler.nearest_line(self, time: ClockTime, step: Length) -> Line? fails TooLongAgo {
-  claim fails == (time < @history.earliest)
-  claim if succeeds and result is some(line) {
-    @history.earliest <= line.heard_at <= units.longest_time
-  }
-
-  @check_remembered(time)
-  forecast = @forecast()
-  next = @first_played(forecast, :lines(step), time)
-  last = runs.last_line_in(forecast, step, time) else runs.last_line_in(@history.runs, step, time)
-  last_at = last else return next
-  if last_at < @history.earliest { return next }
-  if next is some(line) and line.heard_at - time < time - last_at { return next }
-
-  // Several lines may be heard in that microsecond.
-  @first_played(forecast, :lines(step), last_at)
-}
-
 // Whether it's paused and has released every ending, so that it's safe to stop calling release.
 pub fn Scheduler.is_idle(self) -> Bool {
   // No start or ending has been released twice, and once it's idle, no note is left hanging.
@@ -500,14 +455,6 @@ pub fn Scheduler.release(edit self, now: ClockTime) -> List<Message<Value>> {
   @rest_until(frontier)
   @history.forget(now)
   @outbox.release(now + @lookahead)
-}
-
-fn Scheduler.check_remembered(self, time: ClockTime) {
-  if time < @history.earliest { fail TooLongAgo { earliest: @history.earliest } }
-}
-
-fn Scheduler.first_played(self, forecast: [Run], target: Target, time: Duration) -> Line? {
-  runs.first_in(@history.runs, target, time) else runs.first_in(forecast, target, time)
 }
 
 fn Scheduler.admit(edit self, pattern: Pattern<Value>) -> PartId {
