@@ -9,11 +9,14 @@ part scheduler_lemmas, scheduler_questions, scheduler_terms
 import ./errors { DelayTooLong, EmptyLoop, NoSuchOutput, TooLongAgo, UnknownOutput }
 import ./grid { Loop, When }
 import ./history { History }
+import ./onset {
+  Origin, advance_parts, find_onsets, origin_of, origins_are_exact, sources, start_events,
+}
 import ./outbox {
   Message, Outbox, PartId, is_compensated, is_in_order, is_paired, is_start_of, tally,
 }
 import ./part { Part }
-import ./pattern { Event, Occurrence, Pattern }
+import ./pattern { Pattern }
 import ./run as runs { Heard, Line, Run, Target, end_of_clock }
 import ./song_map { SongMap, Timetable, time_between, times_add }
 import ./stretch { Stretch }
@@ -647,7 +650,7 @@ fn Scheduler.advance(edit self, frontier: Duration) {
 
   onsets = find_onsets(@parts, stretch.length)
   spec origins = onsets.map(onset => origin_of(onset, @parts, @position, stretch))
-  proof origins_are_exact(was, onsets, stretch)
+  proof origins_are_exact(@parts, @position, onsets, stretch)
   start_events(@parts, onsets, stretch, edit @outbox)
   @origins = proof_only(@origins + origins)
   @outbox.pass(stretch)
@@ -717,74 +720,4 @@ fn next_interruption<Value>(
   if loop_region is some(region) and position < region.end { next = min(next, region.end) }
   for cue in cues { next = min(next, grid.next_due(cue.when, map, position)) }
   next
-}
-
-// An event's offset from the playhead, the index of its part, and its index in that part's pattern.
-type Onset = (Beats, Int, Int)
-
-// Events start in order of time, so that they're numbered the same way wherever stretches divide.
-fn find_onsets<Value: Owned + Copy>(parts: [Part<Value>], distance: Position) -> List<Onset> {
-  claim lists_onsets(result, parts, distance)
-
-  var onsets = List<Onset>()
-  for part_index, part in parts {
-    spec before = onsets
-    upcoming = part.upcoming(distance)
-    for done, found in upcoming {
-      invariant every onset: Onset {
-        onsets.count_of(onset)
-          == before.count_of(onset)
-            + if onset.1 == part_index {
-              upcoming[..done].count_of(Occurrence { at: onset.0, event_index: onset.2 })
-            } else {
-              0
-            }
-      }
-
-      onsets.push((found.at, part_index, found.event_index))
-    }
-  }
-
-  onsets.sort()
-  onsets
-}
-
-fn start_events<Value: Owned + Copy>(
-  parts: [Part<Value>],
-  onsets: [Onset],
-  stretch: Stretch,
-  edit outbox: Outbox<Value>,
-) {
-  proved require outbox.is_open(nearest_microsecond(stretch.starts)) and outbox.fits(stretch)
-  proved require every onset in onsets { is_onset(onset, parts, stretch.length) }
-  claim outbox.fits(stretch)
-  claim outbox.starts.size == old outbox.starts.size + onsets.size
-  claim (old outbox.starts).is_prefix_of(outbox.starts)
-  claim every index, onset in onsets {
-    origin = origin_of(onset, parts, 0, stretch)
-    is_start_of(
-      outbox.starts[old outbox.starts.size + index],
-      origin.part,
-      origin.event,
-      origin.heard_at,
-    )
-  }
-
-  for done, (offset, part_index, event_index) in onsets {
-    invariant outbox.starts.size == old outbox.starts.size + done
-
-    part = parts[part_index]
-    outbox.start(part.id, part.pattern.events[event_index], stretch, offset)
-  }
-}
-
-fn advance_parts<Value: Owned + Copy>(edit parts: List<Part<Value>>, distance: Position) {
-  claim every origin: Origin<Value> {
-    every offset: Position {
-      sources(parts, origin, Int(offset)) == sources(old parts, origin, Int(offset) + Int(distance))
-    }
-  }
-
-  for edit part in parts { part.advance(distance) }
-  parts.retain(part => not part.is_finished())
 }

@@ -209,16 +209,6 @@ spec fn survivors<Value>(older: [Cue<Value>], command: Command<Value>) -> [Cue<V
   }
 }
 
-// One time that an event is played: whose it is, the tick of the song that it's on, and the
-// microsecond at which it's heard.
-spec data Origin<Value> {
-  part: PartId,
-  event_index: Int,
-  event: Event<Value>,
-  position: Int,
-  heard_at: Int,
-}
-
 // Whether the playhead has played straight on from where it was. Each event that it has passed has
 // been started once, nothing else has, and the rest are still to come at the same times.
 spec fn Scheduler.has_played(self, was: Scheduler<Value>) -> Bool {
@@ -242,16 +232,6 @@ spec fn Scheduler.to_come(self, origin: Origin<Value>) -> Int {
   sources(@parts, origin, origin.position - Int(@position))
 }
 
-spec fn sources<Value>(parts: [Part<Value>], origin: Origin<Value>, offset: Int) -> Int {
-  parts.count(part => is_source(part, origin, offset))
-}
-
-spec fn is_source<Value>(part: Part<Value>, origin: Origin<Value>, offset: Int) -> Bool {
-  part.id == origin.part
-    and part.plays(origin.event_index, offset)
-    and identical(part.pattern.events[origin.event_index], origin.event)
-}
-
 // Whether it's playing, and nothing interrupts it up to a position that's heard no sooner than a
 // time.
 spec fn Scheduler.runs_on_to(self, until: Position, heard_at: Int) -> Bool {
@@ -273,35 +253,4 @@ spec fn Scheduler.time_at(self, position: Int) -> Int {
 
 spec fn Scheduler.microsecond_at(self, position: Int) -> Int {
   nearest_microsecond(@time_at(position))
-}
-
-spec fn is_onset<Value>(onset: Onset, parts: [Part<Value>], distance: Position) -> Bool {
-  (offset, part_index, event_index) = onset
-  0 <= offset < distance
-    and 0 <= part_index < parts.size
-    and parts[part_index].plays(event_index, Int(offset))
-}
-
-spec fn lists_onsets<Value>(onsets: [Onset], parts: [Part<Value>], distance: Position) -> Bool {
-  every onset: Onset {
-    onsets.count_of(onset) == if is_onset(onset, parts, distance) { 1 } else { 0 }
-  }
-}
-
-spec fn origin_of<Value>(
-  onset: Onset,
-  parts: [Part<Value>],
-  from: Position,
-  stretch: Stretch,
-) -> Origin<Value> {
-  require is_onset(onset, parts, stretch.length)
-
-  (offset, part_index, event_index) = onset
-  Origin {
-    part: parts[part_index].id,
-    event_index,
-    event: parts[part_index].pattern.events[event_index],
-    position: Int(from) + Int(offset),
-    heard_at: stretch.microsecond_at(Int(offset)),
-  }
 }
