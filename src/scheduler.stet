@@ -4,8 +4,9 @@
 // ahead of it is still in beats. Commands only act at the playhead, so they can't contradict what
 // has been released, and every output hears them at the same point in the music.
 
-part scheduler_lemmas, scheduler_questions, scheduler_terms
+part scheduler_proofs, scheduler_questions
 
+import ./course { Command, Cue }
 import ./errors { DelayTooLong, EmptyLoop, NoSuchOutput, TooLongAgo, UnknownOutput }
 import ./grid { Loop, When }
 import ./history { History }
@@ -105,22 +106,6 @@ pub type Scheduler<Value: Owned + Copy> {
   // Commands leave the past alone, and only a release moves the limit on asking about it.
   claim every pub method except [play, release, set_map] { identical(@history, old @history) }
   claim every pub method except [release] { @history.earliest == old @history.earliest }
-
-type Command<Value> =
-  | launch(Part<Value>)
-  | stop(PartId)
-  | pause
-  | jump(Position)
-  | hold_tempo(Tempo?)
-
-// A command that's waiting for its beat or bar.
-data Cue<Value> { command: Command<Value>, when: When }
-
-fn Cue.steers(self) -> Bool { @command is not :launch(_) | :stop(_) }
-
-fn Command.calls_off(self, older: Command<Value>) -> Bool {
-  (self is :jump(_) and older is :jump(_)) or (self is :hold_tempo(_) and older is :hold_tempo(_))
-}
 
 // Makes a scheduler that's paused at beat 0. Output n takes delays[n] from being sent a message to
 // making it heard. If calls of release are at most the lookahead apart, no message is released
@@ -235,7 +220,7 @@ pub fn Scheduler.play(edit self, now: ClockTime) -> ignorable Duration {
     if part.mode is :once(line) and not part.has_begun { grid.is_due(line, @map, @position) }
   }
 
-  proof steering_ignores_pauses(@cues)
+  proof course.steering_ignores_pauses(@cues)
   @cues.retain(cue => cue.command is not :pause)
   if not @is_playing {
     @relaunch_missed_parts()
@@ -473,7 +458,7 @@ fn Scheduler.cue(edit self, take command: Command<Value>, when: When) {
   claim @keeps_order_with(old self, old command, when)
   claim old command is :jump(_) | :hold_tempo(_) or @keeps_order(old self)
 
-  proof steering_ignores_others(@cues, [Cue { command, when }])
+  proof course.steering_ignores_others(@cues, [Cue { command, when }])
   @cues.push(Cue { command, when })
   @run_due_cues()
 }
@@ -483,10 +468,13 @@ fn Scheduler.relaunch_missed_parts(edit self) {
   proved require not @is_playing
   claim identical(@parts, (old @parts).filter(part => (old self).relaunch_of(part) is none))
   claim identical(@cues, old @cues + (old @parts).filter_map(part => (old self).relaunch_of(part)))
-  claim steers_alike(@cues, old @cues)
+  claim course.steers_alike(@cues, old @cues)
 
   spec parts = @parts
-  proof steering_ignores_others(@cues, parts.filter_map(part => (old self).relaunch_of(part)))
+  proof course.steering_ignores_others(
+    @cues,
+    parts.filter_map(part => (old self).relaunch_of(part)),
+  )
   for done, part in take @parts.take() {
     // Each part that's done has gone to just one of the two lists.
     invariant identical(@parts, parts[..done].filter(each => (old self).relaunch_of(each) is none))
@@ -507,7 +495,7 @@ fn Scheduler.run_due_cues(edit self) {
   claim @is_settled() and @has_served(old self) and @knows_its_course()
   claim @keeps_tempo(old self) and @keeps_order(old self)
 
-  while first_due(@cues, @map, @position) is some(index) {
+  while course.first_due(@cues, @map, @position) is some(index) {
     decreases @cues.size
     invariant @keeps_tempo(old self) and @keeps_order(old self)
     invariant identical(self, old self) or (not (old self).is_settled() and @has_served(old self))
@@ -515,8 +503,8 @@ fn Scheduler.run_due_cues(edit self) {
       or @is_settled()
       or every at in 0..(old @cues).size { not (old self).serves_alone(at) }
 
-    proof leaves_in_order(@cues, index, @held_tempo)
-    @run(take_command(edit @cues, index))
+    proof course.leaves_in_order(@cues, index, @held_tempo)
+    @run(course.take_command(edit @cues, index))
   }
 
   @copy_steering_cues()
@@ -524,27 +512,8 @@ fn Scheduler.run_due_cues(edit self) {
 
 fn Scheduler.copy_steering_cues(edit self) { @steering_cues = @cues.filter(cue => cue.steers()) }
 
-fn first_due<Value>(cues: [Cue<Value>], map: SongMap, position: Position) -> Int? {
-  cues.find_where(cue => grid.is_due(cue.when, map, position))
-}
-
-// Removes a command that's about to happen, along with the older ones that it calls off.
-fn take_command<Value>(edit cues: List<Cue<Value>>, index: Int) -> Command<Value> {
-  claim identical(result, (old cues)[index].command)
-    and identical(cues, left_after(old cues, index))
-
-  Cue { command, .. } = take cues.remove(index)
-  if cues[..index].any(older => command.calls_off(older.command)) {
-    newer = cues.split_off(index)
-    cues.retain(older => not command.calls_off(older.command))
-    cues.append(newer)
-  }
-
-  command
-}
-
 fn Scheduler.run(edit self, take command: Command<Value>) {
-  claim @has_obeyed(old self, old command) and steers_alike(@cues, old @cues)
+  claim @has_obeyed(old self, old command) and course.steers_alike(@cues, old @cues)
 
   match take command {
     :launch(part) => {
@@ -554,7 +523,7 @@ fn Scheduler.run(edit self, take command: Command<Value>) {
     }
     :stop(id) => {
       @parts.retain(part => part.id != id)
-      proof steering_ignores_stops(@cues, id)
+      proof course.steering_ignores_stops(@cues, id)
       @cues.retain(cue => not (cue.command is :launch(part) and part.id == id))
       @outbox.cut(Set.of([id]), @playhead_time())
     }
@@ -680,22 +649,10 @@ fn Scheduler.arrive(edit self) {
 fn Scheduler.turn_loop(edit self, region: Loop) {
   claim @keeps_tempo(old self) and @keeps_order(old self)
   claim not (old @cues).is_empty() or @has_obeyed(old self, :jump(region.start))
-  claim is_freed_at_turn(@cues, old @cues, @map, region)
+  claim course.is_freed_at_turn(@cues, old @cues, @map, region)
 
   @move_playhead(region.start)
-  free_at_turn(edit @cues, @map, region)
-}
-
-// A command would otherwise wait forever in a loop that has no bar line, or no beat.
-fn free_at_turn<Value>(edit cues: List<Cue<Value>>, map: SongMap, region: Loop) {
-  claim is_freed_at_turn(cues, old cues, map, region)
-
-  for edit cue in cues {
-    if not grid.is_ever_due(cue.when, map, region) { cue.when = :now }
-
-    // Those after a jump are judged by where it lands.
-    if cue.command is :jump(_) and grid.is_due(cue.when, map, region.start) { break }
-  }
+  course.free_at_turn(edit @cues, @map, region)
 }
 
 fn Scheduler.next_change(self) -> Beats {
@@ -705,19 +662,11 @@ fn Scheduler.next_change(self) -> Beats {
     if @position < at < result { not @is_interrupted_at(at) }
   }
 
-  next_interruption(@cues, @map, @loop_region, @position, limit: @map.next_tempo_change(@position))
-}
-
-// Returns the first command's line or loop's end after a position, or the limit if that's sooner.
-fn next_interruption<Value>(
-  cues: [Cue<Value>],
-  map: SongMap,
-  loop_region: Loop?,
-  position: Position,
-  limit: Position,
-) -> Beats {
-  var next: Beats = limit
-  if loop_region is some(region) and position < region.end { next = min(next, region.end) }
-  for cue in cues { next = min(next, grid.next_due(cue.when, map, position)) }
-  next
+  course.next_interruption(
+    @cues,
+    @map,
+    @loop_region,
+    @position,
+    limit: @map.next_tempo_change(@position),
+  )
 }

@@ -1,4 +1,4 @@
-// The terms that the scheduler's claims are stated in. None of this is built.
+// The terms that the scheduler's claims are stated in, and their lemmas. None of this is built.
 
 part of scheduler
 
@@ -21,26 +21,6 @@ spec fn Scheduler.is_clear_for(self, command: Command<Value>) -> Bool {
   @is_settled() and (command is not :jump(_) or @cues.is_empty())
 }
 
-// Whether the cues are the same, except that those that can't wait for their lines are now due.
-spec fn is_freed_at_turn<Value>(
-  cues: [Cue<Value>],
-  before: [Cue<Value>],
-  map: SongMap,
-  region: Loop,
-) -> Bool {
-  cues.size == before.size and every index, cue in cues {
-    was = before[index]
-    can_wait = grid.is_ever_due(was.when, map, region)
-      or any earlier in 0..index { is_jump_at_turn(before[earlier], map, region) }
-    identical(cue.command, was.command) and cue.when == if can_wait { was.when } else { :now }
-  }
-}
-
-spec fn is_jump_at_turn<Value>(cue: Cue<Value>, map: SongMap, region: Loop) -> Bool {
-  cue.command is :jump(_)
-    and (grid.is_due(cue.when, map, region.start) or not grid.is_ever_due(cue.when, map, region))
-}
-
 // The waiting launch that play has to turn a part back into, if any.
 spec fn Scheduler.relaunch_of(self, part: Part<Value>) -> Cue<Value>? {
   :once(when) = part.mode else return none
@@ -58,8 +38,11 @@ spec fn Scheduler.keeps_tempo(self, was: Scheduler<Value>) -> Bool {
 // Whether jumps and tempos have only left from the oldest end, and the tempo that's held is the
 // newest that has left.
 spec fn Scheduler.keeps_order(self, was: Scheduler<Value>) -> Bool {
-  is_tail(jumps_in(@cues), jumps_in(was.cues))
-    and is_tail([@held_tempo] + tempos_in(@cues), [was.held_tempo] + tempos_in(was.cues))
+  course.is_tail(course.jumps_in(@cues), course.jumps_in(was.cues))
+    and course.is_tail(
+      [@held_tempo] + course.tempos_in(@cues),
+      [was.held_tempo] + course.tempos_in(was.cues),
+    )
 }
 
 // The same, where a command has just been given, and so is the newest.
@@ -70,26 +53,6 @@ spec fn Scheduler.keeps_order_with(
   when: When,
 ) -> Bool {
   @keeps_order(Scheduler { ..was, cues: was.cues + [Cue { command, when }] })
-}
-
-// Whether two lists have the same jumps and the same tempos, in the same order.
-spec fn steers_alike<Value>(cues: [Cue<Value>], others: [Cue<Value>]) -> Bool {
-  jumps_in(cues) == jumps_in(others) and tempos_in(cues) == tempos_in(others)
-}
-
-spec fn jumps_in<Value>(cues: [Cue<Value>]) -> [Position] {
-  opaque
-  cues.flat_map(cue => if cue.command is :jump(to) { [to] } else { [] })
-}
-
-spec fn tempos_in<Value>(cues: [Cue<Value>]) -> [Tempo?] {
-  opaque
-  cues.flat_map(cue => if cue.command is :hold_tempo(tempo) { [tempo] } else { [] })
-}
-
-spec fn is_tail<Item: Exact>(items: [Item], of: [Item]) -> Bool {
-  opaque
-  items.size <= of.size and identical(items, of[of.size - items.size..])
 }
 
 // Whether a command has been carried out, and has changed no setting, part or note that it isn't
@@ -158,7 +121,7 @@ spec fn Scheduler.has_taken(
 ) -> Bool {
   if not was.is_settled() { return true }
   if grid.is_due(when, was.map, was.position) {
-    rest = Scheduler { ..was, cues: survivors(was.cues, command) }
+    rest = Scheduler { ..was, cues: course.survivors(was.cues, command) }
     not rest.is_clear_for(command) or @has_obeyed(rest, command)
   } else {
     cues = was.cues + [Cue { command, when }]
@@ -179,7 +142,7 @@ spec fn Scheduler.has_served(self, was: Scheduler<Value>) -> Bool {
   }
 
   every index, cue in was.cues {
-    rest = Scheduler { ..was, cues: left_after(was.cues, index) }
+    rest = Scheduler { ..was, cues: course.left_after(was.cues, index) }
     not was.serves_alone(index) or @has_obeyed(rest, cue.command)
   }
 }
@@ -190,23 +153,9 @@ spec fn Scheduler.serves_alone(self, index: Int) -> Bool {
     and every at in 0..=index {
       grid.is_due(@cues[at].when, @map, @position) == (at == index)
     }
-    and Scheduler { ..self, cues: left_after(@cues, index) }.is_clear_for(@cues[index].command)
-}
-
-// The commands that are still waiting once one of them has happened.
-spec fn left_after<Value>(cues: [Cue<Value>], index: Int) -> [Cue<Value>] {
-  require 0 <= index < cues.size
-
-  survivors(cues[..index], cues[index].command) + cues[index + 1..]
-}
-
-// The older commands that a command doesn't call off.
-spec fn survivors<Value>(older: [Cue<Value>], command: Command<Value>) -> [Cue<Value>] {
-  match command {
-    :jump(_) => older.filter(cue => cue.command is not :jump(_))
-    :hold_tempo(_) => older.filter(cue => cue.command is not :hold_tempo(_))
-    :launch(_) | :stop(_) | :pause => older
-  }
+    and Scheduler { ..self, cues: course.left_after(@cues, index) }.is_clear_for(
+      @cues[index].command
+    )
 }
 
 // Whether the playhead has played straight on from where it was. Each event that it has passed has
@@ -253,4 +202,14 @@ spec fn Scheduler.time_at(self, position: Int) -> Int {
 
 spec fn Scheduler.microsecond_at(self, position: Int) -> Int {
   nearest_microsecond(@time_at(position))
+}
+
+proof fn plays_on<Value: Owned + Copy>(
+  first: Scheduler<Value>,
+  second: Scheduler<Value>,
+  third: Scheduler<Value>,
+) {
+  require second.has_played(first) and third.has_played(second)
+  require identical(first.map, second.map)
+  claim third.has_played(first)
 }
