@@ -2,11 +2,14 @@
 
 part of course
 
-// The commands that are still waiting once one of them has happened.
+// The commands that are still waiting once one of them has happened. Only a stop reaches a newer
+// one, since play may have put its part's launch behind it.
 internal spec fn left_after<Value>(cues: [Cue<Value>], index: Int) -> [Cue<Value>] {
   require 0 <= index < cues.size
 
-  survivors(cues[..index], cues[index].command) + cues[index + 1..]
+  command = cues[index].command
+  if command is :stop(_) { return survivors(cues[..index] + cues[index + 1..], command) }
+  survivors(cues[..index], command) + cues[index + 1..]
 }
 
 // The older commands that a command doesn't call off.
@@ -14,7 +17,8 @@ internal spec fn survivors<Value>(older: [Cue<Value>], command: Command<Value>) 
   match command {
     :jump(_) => older.filter(cue => cue.command is not :jump(_))
     :hold_tempo(_) => older.filter(cue => cue.command is not :hold_tempo(_))
-    :launch(_) | :stop(_) | :pause => older
+    :stop(id) => older.filter(cue => not (cue.command is :launch(part) and part.id == id))
+    :launch(_) | :pause => older
   }
 }
 
@@ -82,6 +86,7 @@ internal proof fn leaves_in_order<Value: Owned + Copy>(
   claim is_tail([now_held] + tempos_in(left_after(cues, index)), [held] + tempos_in(cues))
 
   steering_survives(cues[..index], command)
+  steering_survives(cues[..index] + cues[index + 1..], command)
 }
 
 proof fn steering_survives<Value: Owned + Copy>(older: [Cue<Value>], command: Command<Value>) {
@@ -101,8 +106,4 @@ internal proof fn steering_ignores_others<Value: Owned + Copy>(
 
 internal proof fn steering_ignores_pauses<Value: Owned + Copy>(cues: [Cue<Value>]) {
   claim steers_alike(cues.filter(cue => cue.command is not :pause), cues)
-}
-
-internal proof fn steering_ignores_stops<Value: Owned + Copy>(cues: [Cue<Value>], id: PartId) {
-  claim steers_alike(cues.filter(cue => not (cue.command is :launch(part) and part.id == id)), cues)
 }

@@ -139,7 +139,7 @@ pub fn Scheduler.place(
   claim if fails { identical(self, old self) } else { old @next_part_id <= result < @next_part_id }
   claim if succeeds {
     part = Part.new(result, old pattern, :placed(length else (old pattern).length), @position - at)
-    @has_obeyed(old self, :launch(part))
+    @has_obeyed(old self, :launch(part), left: old @cues)
   }
 
   id = @admit(pattern)
@@ -491,20 +491,19 @@ fn Scheduler.relaunch_missed_parts(edit self) {
   }
 }
 
-fn Scheduler.run_due_cues(edit self) {
-  claim @is_settled() and @has_served(old self) and @knows_its_course()
+// Obeys all that happens where the playhead stands. Pass the loop if it has just played to there.
+fn Scheduler.run_due_cues(edit self, take loop_region: Loop? = none) {
+  claim @is_settled() and @knows_its_course()
   claim @keeps_tempo(old self) and @keeps_order(old self)
+  claim @position_heard_at == old @position_heard_at
+  claim if old loop_region is some(region) and old @position == region.end {
+    not (old @cues).is_empty() or @has_obeyed(old self, :jump(region.start), left: [])
+  } else {
+    @has_served(old self)
+  }
 
-  while course.first_due(@cues, @map, @position) is some(index) {
-    decreases @cues.size
-    invariant @keeps_tempo(old self) and @keeps_order(old self)
-    invariant identical(self, old self) or (not (old self).is_settled() and @has_served(old self))
-    invariant identical(self, old self)
-      or @is_settled()
-      or every at in 0..(old @cues).size { not (old self).serves_alone(at) }
-
-    proof course.leaves_in_order(@cues, index, @held_tempo)
-    @run(course.take_command(edit @cues, index))
+  while course.next_command(edit @cues, @map, edit loop_region, @position) is some(command) {
+    @run(command)
   }
 
   @copy_steering_cues()
@@ -513,8 +512,10 @@ fn Scheduler.run_due_cues(edit self) {
 fn Scheduler.copy_steering_cues(edit self) { @steering_cues = @cues.filter(cue => cue.steers()) }
 
 fn Scheduler.run(edit self, take command: Command<Value>) {
-  claim @has_obeyed(old self, old command) and course.steers_alike(@cues, old @cues)
+  claim @has_obeyed(old self, old command, left: old @cues)
 
+  from = @position
+  command.steer(edit @position, edit @held_tempo, edit @is_playing)
   match take command {
     :launch(part) => {
       var launched = part
@@ -523,35 +524,30 @@ fn Scheduler.run(edit self, take command: Command<Value>) {
     }
     :stop(id) => {
       @parts.retain(part => part.id != id)
-      proof course.steering_ignores_stops(@cues, id)
-      @cues.retain(cue => not (cue.command is :launch(part) and part.id == id))
       @outbox.cut(Set.of([id]), @playhead_time())
     }
-    :pause => {
-      @outbox.cut(@outbox.sounding_parts(), @playhead_time())
-      @is_playing = false
-    }
-    :jump(to) => @move_playhead(to)
-    :hold_tempo(tempo) => @held_tempo = tempo
+    :pause => @outbox.cut(@outbox.sounding_parts(), stamp(@position_heard_at))
+    :jump(_) => @follow_jump(from)
+    :hold_tempo(_) => {}
   }
 }
 
-fn Scheduler.move_playhead(edit self, to: Position) {
-  claim @has_obeyed(old self, :jump(to))
+// Brings the parts to where the playhead has just jumped, and ends the notes of those that move.
+fn Scheduler.follow_jump(edit self, from: Position) {
+  claim @has_obeyed(Scheduler { ..old self, position: from }, :jump(@position), left: old @cues)
 
-  in_song = to - @position
-  in_bar = (to - @map.bar_at(to).start) - (@position - @map.bar_at(@position).start)
+  in_song = @position - from
+  in_bar = (@position - @map.bar_at(@position).start) - (from - @map.bar_at(from).start)
 
   var moved = Set<PartId>()
   for index, edit part in @parts {
     invariant every id: PartId { moved.has(id) == has_moved(@parts, old @parts, index, id) }
 
     if part.follow_jump(in_song, in_bar) { moved.add(part.id) }
-    part.line_up(@map, to)
+    part.line_up(@map, @position)
   }
 
   @outbox.cut(moved, @playhead_time())
-  @position = to
 }
 
 // What's heard before this time may already be needed by some output, even if the clock has gone
@@ -587,7 +583,7 @@ fn Scheduler.play_stretch(edit self, frontier: Duration) {
 
   if @position < end_of_timeline {
     @advance(frontier)
-    @arrive()
+    @run_due_cues(@loop_region)
   }
 
   if @position == end_of_timeline { @run(:pause) }
@@ -632,29 +628,6 @@ fn Scheduler.advance(edit self, frontier: Duration) {
   prove every at in Int(@position)..=Int(end_of_timeline) { @time_at(at) == was.time_at(at) }
 }
 
-// Turns the loop if the playhead has just reached its end, and then runs the commands that are due.
-fn Scheduler.arrive(edit self) {
-  claim @keeps_tempo(old self) and @keeps_order(old self) and @is_settled()
-  claim @position_heard_at == old @position_heard_at
-  claim if old @loop_region is some(region) and old @position == region.end {
-    not (old @cues).is_empty() or @has_obeyed(old self, :jump(region.start))
-  } else {
-    @has_served(old self)
-  }
-
-  if @loop_region is some(region) and @position == region.end { @turn_loop(region) }
-  @run_due_cues()
-}
-
-fn Scheduler.turn_loop(edit self, region: Loop) {
-  claim @keeps_tempo(old self) and @keeps_order(old self)
-  claim not (old @cues).is_empty() or @has_obeyed(old self, :jump(region.start))
-  claim course.is_freed_at_turn(@cues, old @cues, @map, region)
-
-  @move_playhead(region.start)
-  course.free_at_turn(edit @cues, @map, region)
-}
-
 fn Scheduler.next_change(self) -> Beats {
   claim result <= @map.next_tempo_change(@position)
   claim result > @position or @position == end_of_timeline
@@ -662,11 +635,6 @@ fn Scheduler.next_change(self) -> Beats {
     if @position < at < result { not @is_interrupted_at(at) }
   }
 
-  course.next_interruption(
-    @cues,
-    @map,
-    @loop_region,
-    @position,
-    limit: @map.next_tempo_change(@position),
-  )
+  interruption = course.next_interruption(@cues, @map, @loop_region, @position)
+  min(interruption, @map.next_tempo_change(@position))
 }

@@ -16,9 +16,11 @@ spec fn Scheduler.knows_its_course(self) -> Bool {
   identical(@steering_cues, @cues.filter(cue => cue.command is :pause | :jump(_) | :hold_tempo(_)))
 }
 
-// Whether no waiting command could run along with this one, as it might where a jump lands.
-spec fn Scheduler.is_clear_for(self, command: Command<Value>) -> Bool {
-  @is_settled() and (command is not :jump(_) or @cues.is_empty())
+// Whether none of the commands that one leaves waiting could happen along with it, as they might
+// where a jump lands.
+spec fn Scheduler.is_clear_for(self, command: Command<Value>, left: [Cue<Value>]) -> Bool {
+  if command is :jump(_) { return left.is_empty() }
+  every cue in left { not grid.is_due(cue.when, @map, @position) }
 }
 
 // The waiting launch that play has to turn a part back into, if any.
@@ -55,20 +57,18 @@ spec fn Scheduler.keeps_order_with(
   @keeps_order(Scheduler { ..was, cues: was.cues + [Cue { command, when }] })
 }
 
-// Whether a command has been carried out, and has changed no setting, part or note that it isn't
-// about.
-spec fn Scheduler.has_obeyed(self, was: Scheduler<Value>, command: Command<Value>) -> Bool {
+// Whether a command has been carried out, has left just some others waiting, and has changed no
+// setting, part or note that it isn't about.
+spec fn Scheduler.has_obeyed(
+  self,
+  was: Scheduler<Value>,
+  command: Command<Value>,
+  left: [Cue<Value>],
+) -> Bool {
   @position == (if command is :jump(to) { to } else { was.position })
     and @held_tempo == (if command is :hold_tempo(tempo) { tempo } else { was.held_tempo })
     and @is_playing == (was.is_playing and command is not :pause)
-    and identical(
-      @cues,
-      if command is :stop(id) {
-        was.cues.filter(cue => not (cue.command is :launch(part) and part.id == id))
-      } else {
-        was.cues
-      },
-    )
+    and identical(@cues, left)
     and match command {
       :launch(part) => @parts.last() is some(launched)
         and identical(@parts, was.parts + [launched])
@@ -121,8 +121,8 @@ spec fn Scheduler.has_taken(
 ) -> Bool {
   if not was.is_settled() { return true }
   if grid.is_due(when, was.map, was.position) {
-    rest = Scheduler { ..was, cues: course.survivors(was.cues, command) }
-    not rest.is_clear_for(command) or @has_obeyed(rest, command)
+    left = course.survivors(was.cues, command)
+    not was.is_clear_for(command, left) or @has_obeyed(was, command, left)
   } else {
     cues = was.cues + [Cue { command, when }]
     identical(@cues, cues) and identical(self, Scheduler {
@@ -135,15 +135,14 @@ spec fn Scheduler.has_taken(
 }
 
 // Whether nothing has changed if no command was due, and one that was due by itself has been
-// obeyed, and has called off just the older ones of its kind.
+// obeyed, and has called off just what it should.
 spec fn Scheduler.has_served(self, was: Scheduler<Value>) -> Bool {
   if was.is_settled() {
     return identical(self, Scheduler { ..was, steering_cues: @steering_cues })
   }
 
   every index, cue in was.cues {
-    rest = Scheduler { ..was, cues: course.left_after(was.cues, index) }
-    not was.serves_alone(index) or @has_obeyed(rest, cue.command)
+    not was.serves_alone(index) or @has_obeyed(was, cue.command, course.left_after(was.cues, index))
   }
 }
 
@@ -153,9 +152,7 @@ spec fn Scheduler.serves_alone(self, index: Int) -> Bool {
     and every at in 0..=index {
       grid.is_due(@cues[at].when, @map, @position) == (at == index)
     }
-    and Scheduler { ..self, cues: course.left_after(@cues, index) }.is_clear_for(
-      @cues[index].command
-    )
+    and @is_clear_for(@cues[index].command, course.left_after(@cues, index))
 }
 
 // Whether the playhead has played straight on from where it was. Each event that it has passed has

@@ -56,41 +56,35 @@ fn Scheduler.first_played(self, forecast: [Run], target: Target, time: Duration)
   runs.first_in(@history.runs, target, time) else runs.first_in(forecast, target, time)
 }
 
-// What the waiting commands and the loop can change about the playhead.
-type Course<Value> {
-  position: Position,
-  held_tempo: Tempo?,
-  is_playing: Bool,
-  cues: List<Cue<Value>>,
-}
-
-// Returns the runs from the playhead's time to the end of the clock's range. No command waits
-// through a whole lap, so there are only a few for each.
+// Returns the runs from the playhead's time to the end of the clock's range, if no more commands
+// are given. No command waits through a whole lap, so there are only a few for each.
 fn Scheduler.forecast(self) -> List<Run> {
-  var ahead = Course {
-    position: @position,
-    held_tempo: @held_tempo,
-    is_playing: @is_playing,
-    cues: @steering_cues,
-  }
-
-  var runs = List<Run>(), starts = @position_heard_at
+  var position: Position = @position, held_tempo: Tempo? = @held_tempo, is_playing = @is_playing
+  var cues = copy @steering_cues, runs = List<Run>(), starts = @position_heard_at
   while starts < end_of_clock {
-    from = ahead.position
-    to = ahead.next_stop(@map, @loop_region)
+    from = position
+    if is_playing {
+      position = course.next_interruption(cues, @map, @loop_region, from)
+    }
+
+    goes_round = cues.is_empty() and @loop_region?.start == from
     var run = Run {
       starts,
       ends: end_of_clock,
       from,
-      to,
-      goes_round: ahead.cues.is_empty() and @loop_region?.start == from,
-      held_tempo: ahead.held_tempo,
+      to: position,
+      goes_round,
+      held_tempo,
       times: @times,
     }
 
-    if from < to and not run.goes_round {
-      run.ends = starts + run.time_to(to)
-      ahead.arrive(to, @map, @loop_region)
+    if from < position and not goes_round {
+      run.ends = starts + run.time_to(position)
+
+      var loop_region = @loop_region
+      while course.next_command(edit cues, @map, edit loop_region, position) is some(command) {
+        command.steer(edit position, edit held_tempo, edit is_playing)
+      }
     }
 
     starts = run.ends
@@ -98,28 +92,4 @@ fn Scheduler.forecast(self) -> List<Run> {
   }
 
   runs
-}
-
-// Returns how far it plays straight on, which is nowhere if it's paused or out of timeline.
-fn Course.next_stop(self, map: SongMap, loop_region: Loop?) -> Position {
-  if not @is_playing { return @position }
-  course.next_interruption(@cues, map, loop_region, @position, limit: end_of_timeline)
-}
-
-// Does to the playhead what Scheduler.arrive does.
-fn Course.arrive(edit self, position: Position, map: SongMap, loop_region: Loop?) {
-  @position = position
-  if loop_region is some(region) and position == region.end {
-    @position = region.start
-    course.free_at_turn(edit @cues, map, region)
-  }
-
-  while course.first_due(@cues, map, @position) is some(index) {
-    match course.take_command(edit @cues, index) {
-      :pause => @is_playing = false
-      :jump(to) => @position = to
-      :hold_tempo(tempo) => @held_tempo = tempo
-      :launch(_) | :stop(_) => {}
-    }
-  }
 }
