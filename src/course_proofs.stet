@@ -42,6 +42,18 @@ spec fn is_jump_at_turn<Value>(cue: Cue<Value>, map: SongMap, region: Loop) -> B
     and (grid.is_due(cue.when, map, region.start) or not grid.is_ever_due(cue.when, map, region))
 }
 
+// Whether jumps and tempos have only left from the oldest end, and the tempo that's held is the
+// newest that has left.
+internal spec fn keeps_order<Value>(
+  cues: [Cue<Value>],
+  held: Tempo?,
+  before: [Cue<Value>],
+  held_before: Tempo?,
+) -> Bool {
+  is_tail(jumps_in(cues), jumps_in(before))
+    and is_tail([held] + tempos_in(cues), [held_before] + tempos_in(before))
+}
+
 // Whether two lists have the same jumps and the same tempos, in the same order.
 internal spec fn steers_alike<Value>(cues: [Cue<Value>], others: [Cue<Value>]) -> Bool {
   jumps_in(cues) == jumps_in(others) and tempos_in(cues) == tempos_in(others)

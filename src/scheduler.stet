@@ -18,6 +18,7 @@ import ./outbox {
 }
 import ./part { Part }
 import ./pattern { Pattern }
+import ./queue { Queue }
 import ./run as runs { Heard, Line, Run, Target, end_of_clock }
 import ./song_map { SongMap, Timetable, time_between, times_add }
 import ./stretch { Stretch }
@@ -45,11 +46,8 @@ pub type Scheduler<Value: Owned + Copy> {
 
   parts: List<Part<Value>> = [],
   next_part_id: PartId = 0,
-  cues: List<Cue<Value>> = [],
+  queue: Queue<Value> = Queue.new(),
   outbox: Outbox<Value>,
-
-  // A copy of the cues that steer the playhead, so that a question needn't look through the rest.
-  steering_cues: List<Cue<Value>> = [],
 
   // What each of the outbox's starts was made from.
   origins: ProofOnly<List<Origin<Value>>> = proof_only([]),
@@ -97,11 +95,8 @@ pub type Scheduler<Value: Owned + Copy> {
   // Jumps stop waiting oldest first, and so do tempos, so none is left to undo a newer one.
   claim every pub method except [jump, set_tempo, follow_map] { @keeps_order(old self) }
 
-  // A question is never answered from an old map, or from the wrong commands.
+  // A question is never answered from an old map.
   claim identical(@times.map, @map)
-  claim every pub method {
-    if (old self).knows_its_course() { @knows_its_course() }
-  }
 
   // Commands leave the past alone, and only a release moves the limit on asking about it.
   claim every pub method except [play, release, set_map] { identical(@history, old @history) }
@@ -116,7 +111,7 @@ pub fn Scheduler.new(
   lookahead: Delay,
 ) -> Scheduler<Value> {
   claim result.outbox.released.is_empty() and result.is_settled()
-  claim result.knows_its_course() and every time: ClockTime { time >= result.history.earliest }
+  claim every time: ClockTime { time >= result.history.earliest }
   claim identical(result.map, old map) and result.position == 0 and not result.is_playing
   claim result.lookahead == lookahead and result.outbox.delays == old delays
   claim result.outbox.released_delays == old delays
@@ -139,7 +134,7 @@ pub fn Scheduler.place(
   claim if fails { identical(self, old self) } else { old @next_part_id <= result < @next_part_id }
   claim if succeeds {
     part = Part.new(result, old pattern, :placed(length else (old pattern).length), @position - at)
-    @has_obeyed(old self, :launch(part), left: old @cues)
+    @has_obeyed(old self, :launch(part), left: old @queue.cues)
   }
 
   id = @admit(pattern)
@@ -201,8 +196,8 @@ pub fn Scheduler.play(edit self, now: ClockTime) -> ignorable Duration {
   // Each part either stays as it is, or waits behind the other commands. None is lost or doubled.
   claim identical(@parts, (old @parts).filter(part => (old self).relaunch_of(part) is none))
   claim identical(
-    @cues,
-    (old @cues).filter(cue => cue.command is not :pause)
+    @queue.cues,
+    (old @queue.cues).filter(cue => cue.command is not :pause)
       + (old @parts).filter_map(part => (old self).relaunch_of(part)),
   )
 
@@ -220,14 +215,13 @@ pub fn Scheduler.play(edit self, now: ClockTime) -> ignorable Duration {
     if part.mode is :once(line) and not part.has_begun { grid.is_due(line, @map, @position) }
   }
 
-  proof course.steering_ignores_pauses(@cues)
-  @cues.retain(cue => cue.command is not :pause)
+  proof course.steering_ignores_pauses(@queue.cues)
+  @queue.call_off_pauses()
   if not @is_playing {
     @relaunch_missed_parts()
     @rest_until(@frontier(now))
   }
 
-  @copy_steering_cues()
   @is_playing = true
   @playhead_time()
 }
@@ -458,8 +452,8 @@ fn Scheduler.cue(edit self, take command: Command<Value>, when: When) {
   claim @keeps_order_with(old self, old command, when)
   claim old command is :jump(_) | :hold_tempo(_) or @keeps_order(old self)
 
-  proof course.steering_ignores_others(@cues, [Cue { command, when }])
-  @cues.push(Cue { command, when })
+  proof course.steering_ignores_others(@queue.cues, [Cue { command, when }])
+  @queue.push(Cue { command, when })
   @run_due_cues()
 }
 
@@ -467,24 +461,27 @@ fn Scheduler.cue(edit self, take command: Command<Value>, when: When) {
 fn Scheduler.relaunch_missed_parts(edit self) {
   proved require not @is_playing
   claim identical(@parts, (old @parts).filter(part => (old self).relaunch_of(part) is none))
-  claim identical(@cues, old @cues + (old @parts).filter_map(part => (old self).relaunch_of(part)))
-  claim course.steers_alike(@cues, old @cues)
+  claim identical(
+    @queue.cues,
+    old @queue.cues + (old @parts).filter_map(part => (old self).relaunch_of(part)),
+  )
+  claim course.steers_alike(@queue.cues, old @queue.cues)
 
   spec parts = @parts
   proof course.steering_ignores_others(
-    @cues,
+    @queue.cues,
     parts.filter_map(part => (old self).relaunch_of(part)),
   )
   for done, part in take @parts.take() {
     // Each part that's done has gone to just one of the two lists.
     invariant identical(@parts, parts[..done].filter(each => (old self).relaunch_of(each) is none))
     invariant identical(
-      @cues,
-      old @cues + parts[..done].filter_map(each => (old self).relaunch_of(each)),
+      @queue.cues,
+      old @queue.cues + parts[..done].filter_map(each => (old self).relaunch_of(each)),
     )
 
     if part.missed_line(@map, @position) is some(when) {
-      @cues.push(Cue { command: :launch(part), when })
+      @queue.push(Cue { command: :launch(part), when })
     } else {
       @parts.push(part)
     }
@@ -493,26 +490,20 @@ fn Scheduler.relaunch_missed_parts(edit self) {
 
 // Obeys all that happens where the playhead stands. Pass the loop if it has just played to there.
 fn Scheduler.run_due_cues(edit self, take loop_region: Loop? = none) {
-  claim @is_settled() and @knows_its_course()
+  claim @is_settled()
   claim @keeps_tempo(old self) and @keeps_order(old self)
   claim @position_heard_at == old @position_heard_at
   claim if old loop_region is some(region) and old @position == region.end {
-    not (old @cues).is_empty() or @has_obeyed(old self, :jump(region.start), left: [])
+    not (old @queue.cues).is_empty() or @has_obeyed(old self, :jump(region.start), left: [])
   } else {
     @has_served(old self)
   }
 
-  while course.next_command(edit @cues, @map, edit loop_region, @position) is some(command) {
-    @run(command)
-  }
-
-  @copy_steering_cues()
+  while @queue.next_command(@map, edit loop_region, @position) is some(command) { @run(command) }
 }
 
-fn Scheduler.copy_steering_cues(edit self) { @steering_cues = @cues.filter(cue => cue.steers()) }
-
 fn Scheduler.run(edit self, take command: Command<Value>) {
-  claim @has_obeyed(old self, old command, left: old @cues)
+  claim @has_obeyed(old self, old command, left: old @queue.cues)
 
   from = @position
   command.steer(edit @position, edit @held_tempo, edit @is_playing)
@@ -534,7 +525,11 @@ fn Scheduler.run(edit self, take command: Command<Value>) {
 
 // Brings the parts to where the playhead has just jumped, and ends the notes of those that move.
 fn Scheduler.follow_jump(edit self, from: Position) {
-  claim @has_obeyed(Scheduler { ..old self, position: from }, :jump(@position), left: old @cues)
+  claim @has_obeyed(
+    Scheduler { ..old self, position: from },
+    :jump(@position),
+    left: old @queue.cues,
+  )
 
   in_song = @position - from
   in_bar = (@position - @map.bar_at(@position).start) - (from - @map.bar_at(from).start)
@@ -635,6 +630,6 @@ fn Scheduler.next_change(self) -> Beats {
     if @position < at < result { not @is_interrupted_at(at) }
   }
 
-  interruption = course.next_interruption(@cues, @map, @loop_region, @position)
+  interruption = course.next_interruption(@queue.cues, @map, @loop_region, @position)
   min(interruption, @map.next_tempo_change(@position))
 }

@@ -8,12 +8,7 @@ spec fn Scheduler.lacks_output(self, pattern: Pattern<Value>) -> Bool {
 
 // Whether no waiting command is due.
 spec fn Scheduler.is_settled(self) -> Bool {
-  every cue in @cues { not grid.is_due(cue.when, @map, @position) }
-}
-
-// Whether the forecast has every waiting command that can pause, move or retime the playhead.
-spec fn Scheduler.knows_its_course(self) -> Bool {
-  identical(@steering_cues, @cues.filter(cue => cue.command is :pause | :jump(_) | :hold_tempo(_)))
+  every cue in @queue.cues { not grid.is_due(cue.when, @map, @position) }
 }
 
 // Whether none of the commands that one leaves waiting could happen along with it, as they might
@@ -30,21 +25,17 @@ spec fn Scheduler.relaunch_of(self, part: Part<Value>) -> Cue<Value>? {
   Cue { command: :launch(part), when }
 }
 
-spec fn Scheduler.has_tempo_cue(self) -> Bool { @cues.any(cue => cue.command is :hold_tempo(_)) }
+spec fn Scheduler.has_tempo_cue(self) -> Bool {
+  @queue.cues.any(cue => cue.command is :hold_tempo(_))
+}
 
 // Whether the held tempo is the same, unless a change to it was waiting.
 spec fn Scheduler.keeps_tempo(self, was: Scheduler<Value>) -> Bool {
   was.has_tempo_cue() or (@held_tempo == was.held_tempo and not @has_tempo_cue())
 }
 
-// Whether jumps and tempos have only left from the oldest end, and the tempo that's held is the
-// newest that has left.
 spec fn Scheduler.keeps_order(self, was: Scheduler<Value>) -> Bool {
-  course.is_tail(course.jumps_in(@cues), course.jumps_in(was.cues))
-    and course.is_tail(
-      [@held_tempo] + course.tempos_in(@cues),
-      [was.held_tempo] + course.tempos_in(was.cues),
-    )
+  course.keeps_order(@queue.cues, @held_tempo, was.queue.cues, was.held_tempo)
 }
 
 // The same, where a command has just been given, and so is the newest.
@@ -54,7 +45,12 @@ spec fn Scheduler.keeps_order_with(
   command: Command<Value>,
   when: When,
 ) -> Bool {
-  @keeps_order(Scheduler { ..was, cues: was.cues + [Cue { command, when }] })
+  course.keeps_order(
+    @queue.cues,
+    @held_tempo,
+    was.queue.cues + [Cue { command, when }],
+    was.held_tempo,
+  )
 }
 
 // Whether a command has been carried out, has left just some others waiting, and has changed no
@@ -68,7 +64,7 @@ spec fn Scheduler.has_obeyed(
   @position == (if command is :jump(to) { to } else { was.position })
     and @held_tempo == (if command is :hold_tempo(tempo) { tempo } else { was.held_tempo })
     and @is_playing == (was.is_playing and command is not :pause)
-    and identical(@cues, left)
+    and identical(@queue.cues, left)
     and match command {
       :launch(part) => @parts.last() is some(launched)
         and identical(@parts, was.parts + [launched])
@@ -121,16 +117,12 @@ spec fn Scheduler.has_taken(
 ) -> Bool {
   if not was.is_settled() { return true }
   if grid.is_due(when, was.map, was.position) {
-    left = course.survivors(was.cues, command)
+    left = course.survivors(was.queue.cues, command)
     not was.is_clear_for(command, left) or @has_obeyed(was, command, left)
   } else {
-    cues = was.cues + [Cue { command, when }]
-    identical(@cues, cues) and identical(self, Scheduler {
-      ..was,
-      cues: @cues,
-      steering_cues: @steering_cues,
-      next_part_id: @next_part_id,
-    })
+    cues = was.queue.cues + [Cue { command, when }]
+    identical(@queue.cues, cues)
+      and identical(self, Scheduler { ..was, queue: @queue, next_part_id: @next_part_id })
   }
 }
 
@@ -138,21 +130,23 @@ spec fn Scheduler.has_taken(
 // obeyed, and has called off just what it should.
 spec fn Scheduler.has_served(self, was: Scheduler<Value>) -> Bool {
   if was.is_settled() {
-    return identical(self, Scheduler { ..was, steering_cues: @steering_cues })
+    return identical(@queue.cues, was.queue.cues)
+      and identical(self, Scheduler { ..was, queue: @queue })
   }
 
-  every index, cue in was.cues {
-    not was.serves_alone(index) or @has_obeyed(was, cue.command, course.left_after(was.cues, index))
+  every index, cue in was.queue.cues {
+    not was.serves_alone(index)
+      or @has_obeyed(was, cue.command, course.left_after(was.queue.cues, index))
   }
 }
 
 // Whether no older command is due, and none that this one leaves waiting could run along with it.
 spec fn Scheduler.serves_alone(self, index: Int) -> Bool {
-  0 <= index < @cues.size
+  0 <= index < @queue.cues.size
     and every at in 0..=index {
-      grid.is_due(@cues[at].when, @map, @position) == (at == index)
+      grid.is_due(@queue.cues[at].when, @map, @position) == (at == index)
     }
-    and @is_clear_for(@cues[index].command, course.left_after(@cues, index))
+    and @is_clear_for(@queue.cues[index].command, course.left_after(@queue.cues, index))
 }
 
 // Whether the playhead has played straight on from where it was. Each event that it has passed has
@@ -161,7 +155,7 @@ spec fn Scheduler.has_played(self, was: Scheduler<Value>) -> Bool {
   @is_playing
     and @position >= was.position
     and @position_heard_at == was.time_at(Int(@position))
-    and identical(@cues, was.cues)
+    and identical(@queue.cues, was.queue.cues)
     and @held_tempo == was.held_tempo
     and every origin: Origin<Value> {
       is_passed = origin.position < Int(@position)
@@ -189,7 +183,7 @@ spec fn Scheduler.runs_on_to(self, until: Position, heard_at: Int) -> Bool {
 
 spec fn Scheduler.is_interrupted_at(self, at: Position) -> Bool {
   (@loop_region is some(region) and at == region.end)
-    or @cues.any(cue => grid.is_due(cue.when, @map, at))
+    or @queue.cues.any(cue => grid.is_due(cue.when, @map, at))
 }
 
 // When a tick ahead will be heard, if nothing interrupts the song.

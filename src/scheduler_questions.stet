@@ -60,7 +60,7 @@ fn Scheduler.first_played(self, forecast: [Run], target: Target, time: Duration)
 // are given. No command waits through a whole lap, so there are only a few for each.
 fn Scheduler.forecast(self) -> List<Run> {
   var position: Position = @position, held_tempo: Tempo? = @held_tempo, is_playing = @is_playing
-  var cues = copy @steering_cues, runs = List<Run>(), starts = @position_heard_at
+  var cues = @queue.steering(), runs = List<Run>(), starts = @position_heard_at
   while starts < end_of_clock {
     from = position
     if is_playing {
