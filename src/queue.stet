@@ -8,8 +8,8 @@ import ./units { Position }
 internal type Queue<Value: Owned + Copy> {
   internal readonly cues: List<Cue<Value>> = [],
 
-  // A cache, so that a question needn't look through thousands of launches. It's dropped while the
-  // commands on one line are taken, so that it's only made again once.
+  // A cache, so that a question needn't look through thousands of launches. Pushing and taking only
+  // drop it, and it's made again once nothing more is due, so a busy line costs one pass.
   cached_steering: List<Cue<Value>>? = [],
 }
   claim if @cached_steering is some(cached) { identical(cached, @cues.filter(cue => cue.steers())) }
@@ -26,7 +26,7 @@ internal fn Queue.steering(self) -> List<Cue<Value>> {
 internal fn Queue.push(edit self, take cue: Cue<Value>) {
   claim identical(@cues, old @cues + [old cue])
 
-  if cue.steers() and edit @cached_steering is some(cached) { cached.push(cue) }
+  if cue.steers() { @cached_steering = none }
   @cues.push(cue)
 }
 
