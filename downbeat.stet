@@ -6,7 +6,7 @@ import ./src/errors
 import ./src/grid
 import ./src/outbox
 import ./src/pattern as patterns
-import ./src/run
+import ./src/span
 import ./src/scheduler
 import ./src/song_map
 import ./src/units
@@ -37,8 +37,8 @@ pub type PartId = outbox.PartId
 pub type Message<Value> = outbox.Message<Value>
 pub type Edge = outbox.Edge
 
-pub type Heard = run.Heard
-pub type Line = run.Line
+pub type Heard = span.Heard
+pub type Line = span.Line
 pub type TooLongAgo = errors.TooLongAgo
 
 // Returns count / per beats, so beats(4) is four beats and beats(1, 3) is a third of one. It's

@@ -1,4 +1,4 @@
-// A stretch of events, and where they fall when it's repeated.
+// A list of events with a length, and where they fall when it's repeated.
 
 import ./units { Beats, Length, Position }
 

@@ -19,7 +19,7 @@ import ./outbox {
 import ./part { Part }
 import ./pattern { Pattern }
 import ./queue { Queue }
-import ./run as runs { Heard, Line, Run, Target, end_of_clock }
+import ./span as spans { Heard, Line, Span, Target, end_of_clock }
 import ./song_map { SongMap, Timetable, time_between, times_add }
 import ./stretch { Stretch }
 import ./units {
@@ -61,7 +61,7 @@ pub type Scheduler<Value: Owned + Copy> {
   }
   claim @is_playing or @outbox.is_silent()
 
-  // No run of changes takes a delay past the limit that it was made with.
+  // No series of changes takes a delay past the limit that it was made with.
   claim every delay in @outbox.delays { delay <= @delay_limit }
   claim every pub method { @delay_limit == old @delay_limit }
 
@@ -294,7 +294,7 @@ pub fn Scheduler.set_map(edit self, take map: SongMap) {
   @times = Frozen.of(Timetable.new(map))
   @map = map
   for edit part in @parts { part.line_up(@map, @position) }
-  @run_due_cues()
+  @obey_due_cues()
 }
 
 // Changes an output's delay at once, for each of its messages that hasn't been released. The song

@@ -17,7 +17,7 @@ fn Scheduler.cue(edit self, take command: Command<Value>, when: When) {
 
   proof course.steering_ignores_others(@queue.cues, [Cue { command, when }])
   @queue.push(Cue { command, when })
-  @run_due_cues()
+  @obey_due_cues()
 }
 
 // This isn't done sooner than play, since another jump or map may put the playhead back on a line.
@@ -52,7 +52,7 @@ fn Scheduler.relaunch_missed_parts(edit self) {
 }
 
 // Obeys all that happens where the playhead stands. Pass the loop if it has just played to there.
-fn Scheduler.run_due_cues(edit self, take loop_region: Loop? = none) {
+fn Scheduler.obey_due_cues(edit self, take loop_region: Loop? = none) {
   claim @is_settled()
   claim @keeps_tempo(old self) and @keeps_order(old self)
   claim @position_heard_at == old @position_heard_at
@@ -62,10 +62,10 @@ fn Scheduler.run_due_cues(edit self, take loop_region: Loop? = none) {
     @has_served(old self)
   }
 
-  while @queue.next_command(@map, edit loop_region, @position) is some(command) { @run(command) }
+  while @queue.next_command(@map, edit loop_region, @position) is some(command) { @obey(command) }
 }
 
-fn Scheduler.run(edit self, take command: Command<Value>) {
+fn Scheduler.obey(edit self, take command: Command<Value>) {
   claim @has_obeyed(old self, old command, left: old @queue.cues)
 
   from = @position

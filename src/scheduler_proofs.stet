@@ -140,7 +140,8 @@ spec fn Scheduler.has_served(self, was: Scheduler<Value>) -> Bool {
   }
 }
 
-// Whether no older command is due, and none that this one leaves waiting could run along with it.
+// Whether no older command is due, and none that this one leaves waiting could happen along with
+// it.
 spec fn Scheduler.serves_alone(self, index: Int) -> Bool {
   0 <= index < @queue.cues.size
     and every at in 0..=index {
@@ -174,7 +175,7 @@ spec fn Scheduler.to_come(self, origin: Origin<Value>) -> Int {
 
 // Whether it's playing, and nothing interrupts it up to a position that's heard no sooner than a
 // time.
-spec fn Scheduler.runs_on_to(self, until: Position, heard_at: Int) -> Bool {
+spec fn Scheduler.plays_on_to(self, until: Position, heard_at: Int) -> Bool {
   @is_playing
     and @position <= until < end_of_timeline
     and @microsecond_at(Int(until)) >= heard_at

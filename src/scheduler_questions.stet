@@ -8,11 +8,11 @@ part of scheduler
 // release has been given.
 pub fn Scheduler.what_is_heard(self, time: ClockTime) -> Heard fails TooLongAgo {
   claim fails == (time < @history.earliest)
-  claim if succeeds and time < @playhead_time() { result == runs.heard_in(@history.runs, time) }
+  claim if succeeds and time < @playhead_time() { result == spans.heard_in(@history.spans, time) }
 
   @check_remembered(time)
-  if time < @playhead_time() { return runs.heard_in(@history.runs, time) }
-  runs.heard_in(@forecast(), time)
+  if time < @playhead_time() { return spans.heard_in(@history.spans, time) }
+  spans.heard_in(@forecast(), time)
 }
 
 // Returns the heard_at that an event placed at a position would next have, at or after a time, or
@@ -39,7 +39,8 @@ pub fn Scheduler.nearest_line(self, time: ClockTime, step: Length) -> Line? fail
   @check_remembered(time)
   forecast = @forecast()
   next = @first_played(forecast, :lines(step), time)
-  last = runs.last_line_in(forecast, step, time) else runs.last_line_in(@history.runs, step, time)
+  last =
+    spans.last_line_in(forecast, step, time) else spans.last_line_in(@history.spans, step, time)
   last_at = last else return next
   if last_at < @history.earliest { return next }
   if next is some(line) and line.heard_at - time < time - last_at { return next }
@@ -52,15 +53,15 @@ fn Scheduler.check_remembered(self, time: ClockTime) {
   if time < @history.earliest { fail TooLongAgo { earliest: @history.earliest } }
 }
 
-fn Scheduler.first_played(self, forecast: [Run], target: Target, time: Duration) -> Line? {
-  runs.first_in(@history.runs, target, time) else runs.first_in(forecast, target, time)
+fn Scheduler.first_played(self, forecast: [Span], target: Target, time: Duration) -> Line? {
+  spans.first_in(@history.spans, target, time) else spans.first_in(forecast, target, time)
 }
 
-// Returns the runs from the playhead's time to the end of the clock's range, if no more commands
+// Returns the spans from the playhead's time to the end of the clock's range, if no more commands
 // are given. No command waits through a whole lap, so there are only a few for each.
-fn Scheduler.forecast(self) -> List<Run> {
+fn Scheduler.forecast(self) -> List<Span> {
   var position: Position = @position, held_tempo: Tempo? = @held_tempo, is_playing = @is_playing
-  var cues = @queue.steering(), runs = List<Run>(), starts = @position_heard_at
+  var cues = @queue.steering(), ahead = List<Span>(), starts = @position_heard_at
   while starts < end_of_clock {
     from = position
     if is_playing {
@@ -68,7 +69,7 @@ fn Scheduler.forecast(self) -> List<Run> {
     }
 
     goes_round = cues.is_empty() and @loop_region?.start == from
-    var run = Run {
+    var span = Span {
       starts,
       ends: end_of_clock,
       from,
@@ -79,7 +80,7 @@ fn Scheduler.forecast(self) -> List<Run> {
     }
 
     if from < position and not goes_round {
-      run.ends = starts + run.time_to(position)
+      span.ends = starts + span.time_to(position)
 
       var loop_region = @loop_region
       while course.next_command(edit cues, @map, edit loop_region, position) is some(command) {
@@ -87,9 +88,9 @@ fn Scheduler.forecast(self) -> List<Run> {
       }
     }
 
-    starts = run.ends
-    runs.push(run)
+    starts = span.ends
+    ahead.push(span)
   }
 
-  runs
+  ahead
 }

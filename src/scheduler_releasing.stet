@@ -49,7 +49,7 @@ pub fn Scheduler.release(edit self, now: ClockTime) -> List<Message<Value>> {
   // Unless something interrupts the song on the way there, it starts just the events that it
   // passes.
   claim every until: Position {
-    if (old self).runs_on_to(until, needed) { @position <= until and @has_played(old self) }
+    if (old self).plays_on_to(until, needed) { @position <= until and @has_played(old self) }
   }
 
   // While it's paused, the playhead's time goes no further than that, so play isn't held up.
@@ -75,16 +75,16 @@ pub fn Scheduler.release(edit self, now: ClockTime) -> List<Message<Value>> {
 
     // The stretches so far add up to playing straight on from where the call began.
     invariant every until: Position {
-      if (old self).runs_on_to(until, needed) { @position <= until and @has_played(old self) }
+      if (old self).plays_on_to(until, needed) { @position <= until and @has_played(old self) }
     }
 
     spec before = self
     @play_stretch(frontier)
     prove every until: Position {
-      if (old self).runs_on_to(until, needed) { @position <= until and @has_played(old self) }
+      if (old self).plays_on_to(until, needed) { @position <= until and @has_played(old self) }
     } by {
       times_add(@map, before.held_tempo, Int(old @position), Int(before.position), Int(until))
-      prove before.runs_on_to(until, needed)
+      prove before.plays_on_to(until, needed)
       plays_on(old self, before, self)
     }
   }
@@ -111,7 +111,14 @@ fn Scheduler.rest_until(edit self, time: Duration) {
 // Call this whenever the playhead's time is about to move, so that the history has no gaps.
 fn Scheduler.record(edit self, to: Position, ends: FineTime) {
   starts = @position_heard_at
-  @history.record(Run { starts, ends, from: @position, to, held_tempo: @held_tempo, times: @times })
+  @history.record(Span {
+    starts,
+    ends,
+    from: @position,
+    to,
+    held_tempo: @held_tempo,
+    times: @times,
+  })
 }
 
 fn Scheduler.play_stretch(edit self, frontier: Duration) {
@@ -120,17 +127,17 @@ fn Scheduler.play_stretch(edit self, frontier: Duration) {
   claim @keeps_tempo(old self) and (@is_settled() or not (old self).is_settled())
   claim @keeps_order(old self)
   claim every until: Position {
-    if (old self).runs_on_to(until, frontier.micros()) {
+    if (old self).plays_on_to(until, frontier.micros()) {
       @position <= until and @has_played(old self)
     }
   }
 
   if @position < end_of_timeline {
     @advance(frontier)
-    @run_due_cues(@loop_region)
+    @obey_due_cues(@loop_region)
   }
 
-  if @position == end_of_timeline { @run(:pause) }
+  if @position == end_of_timeline { @obey(:pause) }
 }
 
 // Plays up to the frontier, or to the first place before it where something changes.

@@ -1,4 +1,4 @@
-// A run of ticks at one tempo, and when each of them is heard.
+// Some ticks in a row at one tempo, and when each of them is heard.
 
 import ./units {
   Beats, FineTime, Position, Tempo, first_stamped, nearest_microsecond, stamp, tick_time,

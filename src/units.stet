@@ -32,7 +32,7 @@ pub Beats is Shown {
 
 pub type BeatsPerMinute = Decimal(6)
 
-// The range keeps a tick's length precise, and the longest span of ticks inside a FineTime.
+// The range keeps a tick's length precise, and the time of the whole timeline inside a FineTime.
 pub type Tempo = BeatsPerMinute where 0.1 <= it <= 1_000_000
 
 // A Duration stops growing at 36,000 years, so a time, a lookahead and a delay must add up to less.

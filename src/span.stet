@@ -10,7 +10,7 @@ import ./units { Beats, FineTime, Length, Position, Tempo, first_stamped, longes
 pub const end_of_clock = first_stamped(longest_time + 1us)
 
 // It plays the ticks in from..to, once or lap after lap. If there are none, it's paused.
-pub data Run {
+pub data Span {
   starts: FineTime,
   ends: FineTime,
   from: Position,
@@ -23,17 +23,17 @@ pub data Run {
 // What's heard at one time. Bars are counted from 1.
 pub data Heard { position: Position, is_playing: Bool, tempo: Tempo, bar: Int, into_bar: Beats }
 
-// Returns what's heard at a time, which has to be in one of the runs.
-pub fn heard_in(runs: [Run], time: Duration) -> Heard {
+// Returns what's heard at a time, which has to be in one of the spans.
+pub fn heard_in(spans: [Span], time: Duration) -> Heard {
   cutoff = first_stamped(time + 1us)
-  run = runs[runs.partition_point(each => each.starts < cutoff) - 1]
-  position = if run.is_playing() { run.tick_before(cutoff).position } else { run.from }
+  span = spans[spans.partition_point(each => each.starts < cutoff) - 1]
+  position = if span.is_playing() { span.tick_before(cutoff).position } else { span.from }
   Heard {
     position,
-    is_playing: run.is_playing(),
-    tempo: run.held_tempo else run.times.map.tempo_at(position),
-    bar: run.times.bar_number(position),
-    into_bar: position - run.times.map.bar_at(position).start,
+    is_playing: span.is_playing(),
+    tempo: span.held_tempo else span.times.map.tempo_at(position),
+    bar: span.times.bar_number(position),
+    into_bar: position - span.times.map.bar_at(position).start,
   }
 }
 
@@ -45,14 +45,14 @@ pub type Target = at(Position) | lines(Length)
 
 // Returns the first of a target's positions that's played at or after a time, within the clock's
 // range.
-pub fn first_in(runs: [Run], target: Target, time: Duration) -> Line? {
+pub fn first_in(spans: [Span], target: Target, time: Duration) -> Line? {
   claim if result is some(line) { time <= line.heard_at <= longest_time }
   claim if result is some(line) and target is :at(position) { line.position == position }
 
   since = first_stamped(time)
-  for run in runs[runs.partition_point(each => each.ends <= since)..] {
-    if run.first_tick(target, since) is some(tick) {
-      return if run.time_of(tick) < end_of_clock { run.line_at(tick) } else { none }
+  for span in spans[spans.partition_point(each => each.ends <= since)..] {
+    if span.first_tick(target, since) is some(tick) {
+      return if span.time_of(tick) < end_of_clock { span.line_at(tick) } else { none }
     }
   }
 
@@ -60,32 +60,32 @@ pub fn first_in(runs: [Run], target: Target, time: Duration) -> Line? {
 }
 
 // Returns when the last line before a time is played.
-pub fn last_line_in(runs: [Run], step: Length, time: Duration) -> Duration? {
+pub fn last_line_in(spans: [Span], step: Length, time: Duration) -> Duration? {
   cutoff = first_stamped(time)
-  for run in reverse runs[..runs.partition_point(each => each.starts < cutoff)] {
-    if run.last_line(step, cutoff) is some(tick) { return stamp(run.time_of(tick)) }
+  for span in reverse spans[..spans.partition_point(each => each.starts < cutoff)] {
+    if span.last_line(step, cutoff) is some(tick) { return stamp(span.time_of(tick)) }
   }
 
   none
 }
 
-fn Run.is_playing(self) -> Bool { @from < @to }
+fn Span.is_playing(self) -> Bool { @from < @to }
 
-// Whether a run that comes next, by the same map, just carries this one on.
-pub fn Run.leads_into(self, next: Run) -> Bool {
+// Whether a span that comes next, by the same map, just carries this one on.
+pub fn Span.leads_into(self, next: Span) -> Bool {
   @to == next.from
     and @held_tempo == next.held_tempo
     and @is_playing() == next.is_playing()
     and not @goes_round
 }
 
-// Whether this is another lap of the run before it, by the same map.
-pub fn Run.repeats(self, before: Run) -> Bool {
+// Whether this is another lap of the span before it, by the same map.
+pub fn Span.repeats(self, before: Span) -> Bool {
   @from == before.from and @to == before.to and @held_tempo == before.held_tempo
 }
 
 // Returns how far into each lap a position is reached.
-pub fn Run.time_to(self, position: Position) -> FineTime {
+pub fn Span.time_to(self, position: Position) -> FineTime {
   claim if position >= @from {
     result == time_between(@times.map, @held_tempo, Int(@from), Int(position))
   }
@@ -97,7 +97,7 @@ pub fn Run.time_to(self, position: Position) -> FineTime {
 data Tick { position: Position, lap_starts: FineTime }
 
 // Returns the last tick that it plays before a time, which has to be after its start.
-fn Run.tick_before(self, cutoff: FineTime) -> Tick {
+fn Span.tick_before(self, cutoff: FineTime) -> Tick {
   require @is_playing() and @starts < min(cutoff, @ends)
   claim @plays(result)
   claim @time_of(result) < min(cutoff, @ends) <= result.lap_starts + @time_to(result.position + 1)
@@ -117,7 +117,7 @@ fn Run.tick_before(self, cutoff: FineTime) -> Tick {
 }
 
 // Whether a tick is one of its own, in a lap that starts a whole number of laps after it does.
-spec fn Run.plays(self, tick: Tick) -> Bool {
+spec fn Span.plays(self, tick: Tick) -> Bool {
   lap = time_between(@times.map, @held_tempo, Int(@from), Int(@to))
   @from <= tick.position < @to
     and @starts <= tick.lap_starts < @ends
@@ -125,15 +125,15 @@ spec fn Run.plays(self, tick: Tick) -> Bool {
     and (tick.lap_starts - @starts) % lap == 0
 }
 
-fn Run.time_of(self, tick: Tick) -> FineTime { tick.lap_starts + @time_to(tick.position) }
+fn Span.time_of(self, tick: Tick) -> FineTime { tick.lap_starts + @time_to(tick.position) }
 
-fn Run.line_at(self, tick: Tick) -> Line {
+fn Span.line_at(self, tick: Tick) -> Line {
   Line { position: tick.position, heard_at: stamp(@time_of(tick)) }
 }
 
 // Returns the first of a target's ticks that it plays at or after a time. Every lap is alike, so
 // it's in that time's lap or the next.
-fn Run.first_tick(self, target: Target, since: FineTime) -> Tick? {
+fn Span.first_tick(self, target: Target, since: FineTime) -> Tick? {
   claim if result is some(tick) { @plays(tick) and @time_of(tick) >= since }
   claim if result is some(tick) and target is :at(position) { tick.position == position }
 
@@ -155,7 +155,7 @@ fn Run.first_tick(self, target: Target, since: FineTime) -> Tick? {
 }
 
 // Returns the first of a target's positions in what's left of a lap.
-fn Run.first_position(self, target: Target, from: Position) -> Position? {
+fn Span.first_position(self, target: Target, from: Position) -> Position? {
   found = match target {
     :at(position) => position
     :lines(step) => grid.line_from(step, @times.map, from)
@@ -166,7 +166,7 @@ fn Run.first_position(self, target: Target, from: Position) -> Position? {
 
 // Returns the last line that it plays before a time, which has to be after its start. It's in that
 // time's lap or the one before.
-fn Run.last_line(self, step: Length, cutoff: FineTime) -> Tick? {
+fn Span.last_line(self, step: Length, cutoff: FineTime) -> Tick? {
   if not @is_playing() { return none }
 
   passed = @tick_before(cutoff)
