@@ -19,6 +19,7 @@ internal type Command<Value> =
 // A command that's waiting for its beat or bar.
 internal data Cue<Value> { command: Command<Value>, when: When }
 
+// Pauses, jumps and tempos steer the playhead. Launches and stops only concern the parts.
 internal fn Cue.steers(self) -> Bool { @command is not :launch(_) | :stop(_) }
 
 // Does to the playhead what a command says.

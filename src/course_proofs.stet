@@ -55,7 +55,10 @@ internal spec fn keeps_order<Value>(
 }
 
 // Whether two lists have the same jumps and the same tempos, in the same order.
-internal spec fn steers_alike<Value>(cues: [Cue<Value>], others: [Cue<Value>]) -> Bool {
+internal spec fn has_same_jumps_and_tempos<Value>(
+  cues: [Cue<Value>],
+  others: [Cue<Value>],
+) -> Bool {
   jumps_in(cues) == jumps_in(others) and tempos_in(cues) == tempos_in(others)
 }
 
@@ -97,25 +100,25 @@ internal proof fn leaves_in_order<Value: Owned + Copy>(
   claim is_tail(jumps_in(left_after(cues, index)), jumps_in(cues))
   claim is_tail([now_held] + tempos_in(left_after(cues, index)), [held] + tempos_in(cues))
 
-  steering_survives(cues[..index], command)
-  steering_survives(cues[..index] + cues[index + 1..], command)
+  jumps_and_tempos_left(cues[..index], command)
+  jumps_and_tempos_left(cues[..index] + cues[index + 1..], command)
 }
 
-proof fn steering_survives<Value: Owned + Copy>(older: [Cue<Value>], command: Command<Value>) {
+proof fn jumps_and_tempos_left<Value: Owned + Copy>(older: [Cue<Value>], command: Command<Value>) {
   spec left = survivors(older, command)
   claim jumps_in(left) == if command is :jump(_) { [] } else { jumps_in(older) }
   claim tempos_in(left) == if command is :hold_tempo(_) { [] } else { tempos_in(older) }
 }
 
-internal proof fn steering_ignores_others<Value: Owned + Copy>(
+internal proof fn order_ignores_others<Value: Owned + Copy>(
   cues: [Cue<Value>],
   others: [Cue<Value>],
 ) {
   claim if others.all(cue => cue.command is not :jump(_) | :hold_tempo(_)) {
-    steers_alike(cues + others, cues)
+    has_same_jumps_and_tempos(cues + others, cues)
   }
 }
 
-internal proof fn steering_ignores_pauses<Value: Owned + Copy>(cues: [Cue<Value>]) {
-  claim steers_alike(cues.filter(cue => cue.command is not :pause), cues)
+internal proof fn order_ignores_pauses<Value: Owned + Copy>(cues: [Cue<Value>]) {
+  claim has_same_jumps_and_tempos(cues.filter(cue => cue.command is not :pause), cues)
 }

@@ -4,7 +4,7 @@ part onset_proofs
 
 import ./outbox { Outbox, PartId, is_start_of }
 import ./part { Part }
-import ./pattern { Event, Occurrence }
+import ./pattern { Event, Slot }
 import ./stretch { Stretch }
 import ./units { Beats, Position, nearest_microsecond }
 
@@ -29,10 +29,7 @@ internal fn find_onsets<Value: Owned + Copy>(
         onsets.count_of(onset)
           == before.count_of(onset)
             + if onset.part_index == part_index {
-              upcoming[..done].count_of(Occurrence {
-                at: onset.offset,
-                event_index: onset.event_index,
-              })
+              upcoming[..done].count_of(Slot { at: onset.offset, event_index: onset.event_index })
             } else {
               0
             }

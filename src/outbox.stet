@@ -9,9 +9,9 @@ pub type PartId = distinct Int
 
 pub type Edge = start | end
 
-// An event's start and its ending have the same occurrence, which no other message has. A message
-// that's sent to its output at send_at is heard at heard_at, except where a delay that has just
-// been lengthened leaves too little time for that.
+// An event's start and its ending share a serial number, the occurrence, which no other message
+// has. A message that's sent to its output at send_at is heard at heard_at, except where a delay
+// that has just been lengthened leaves too little time for that.
 pub data Message<Value> {
   edge: Edge,
   occurrence: Int,

@@ -2,11 +2,11 @@
 
 import ./grid { When }
 import ./outbox { PartId }
-import ./pattern as patterns { Occurrence, Pattern }
+import ./pattern as patterns { Slot, Pattern }
 import ./song_map { SongMap }
 import ./units { Beats, Length, Position }
 
-// A launched part has the line that it was launched for.
+// A launched part remembers when it was launched for.
 pub type Mode = placed(Length) | repeating(When) | once(When)
 
 // The cursor counts from the start of the pattern, and is negative before that.
@@ -51,9 +51,9 @@ pub spec fn Part.plays(self, event_index: Int, offset: Int) -> Bool {
 }
 
 // Returns what starts in the next few beats, measured from the playhead.
-pub fn Part.upcoming(self, distance: Position) -> List<Occurrence> {
+pub fn Part.upcoming(self, distance: Position) -> List<Slot> {
   claim every found in result { 0 <= found.at < distance }
-  claim every each: Occurrence {
+  claim every each: Slot {
     is_due = 0 <= each.at < distance and @plays(each.event_index, Int(each.at))
     result.count_of(each) == if is_due { 1 } else { 0 }
   }
@@ -64,14 +64,14 @@ pub fn Part.upcoming(self, distance: Position) -> List<Occurrence> {
     :once(_) => min(@cursor + distance, @pattern.length)
   }
 
-  in_pattern = patterns.occurrences(@pattern, max(@cursor, 0), to)
-  prove every each: Occurrence {
+  in_pattern = patterns.slots(@pattern, max(@cursor, 0), to)
+  prove every each: Slot {
     not (0 <= each.at < distance)
-      or in_pattern.map(found => Occurrence { ..found, at: found.at - @cursor }).count_of(each)
-        == in_pattern.count_of(Occurrence { ..each, at: each.at + @cursor })
+      or in_pattern.map(found => Slot { ..found, at: found.at - @cursor }).count_of(each)
+        == in_pattern.count_of(Slot { ..each, at: each.at + @cursor })
   }
 
-  in_pattern.map(found => Occurrence { ..found, at: found.at - @cursor })
+  in_pattern.map(found => Slot { ..found, at: found.at - @cursor })
 }
 
 // Whether it still has all the same events to come, each of them nearer by a distance.
@@ -95,9 +95,9 @@ pub fn Part.advance(edit self, distance: Position) {
 // that it was launched for.
 pub spec fn Part.lined_up(self, map: SongMap, position: Position) -> Part<Value> {
   match @mode {
-    :repeating(line) if not @has_begun => Part {
+    :repeating(when) if not @has_begun => Part {
       ..self,
-      cursor: (position - grid.last_due(line, map, position)) % @pattern.length,
+      cursor: (position - grid.last_due(when, map, position)) % @pattern.length,
     }
     else => self
   }
@@ -112,15 +112,15 @@ pub spec fn Part.has_lined_up(self, was: Part<Value>, map: SongMap, position: Po
 pub fn Part.line_up(edit self, map: SongMap, position: Position) {
   claim @has_lined_up(old self, map, position)
 
-  if @mode is :repeating(line) and not @has_begun {
-    @cursor = (position - grid.last_due(line, map, position)) % @pattern.length
+  if @mode is :repeating(when) and not @has_begun {
+    @cursor = (position - grid.last_due(when, map, position)) % @pattern.length
   }
 }
 
-// Returns the line that it was launched once for, if it hasn't begun and the playhead is off that.
-pub fn Part.missed_line(self, map: SongMap, position: Position) -> When? {
-  :once(line) = @mode else return none
-  if @has_begun or grid.is_due(line, map, position) { none } else { line }
+// Returns when it was launched once for, if it hasn't begun and that isn't due at the playhead.
+pub fn Part.must_wait_for(self, map: SongMap, position: Position) -> When? {
+  :once(when) = @mode else return none
+  if @has_begun or grid.is_due(when, map, position) { none } else { when }
 }
 
 // Whether this is the same part as before a jump, and has moved with the song if it was placed, or

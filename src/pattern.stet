@@ -32,36 +32,35 @@ pub fn Pattern.new(length: Length, take events: List<Event<Value>>) -> Pattern<V
   Pattern { length, events }
 }
 
-// One time that an event comes round, measured from the start of the first repeat.
-pub data Occurrence { at: Beats, event_index: Int }
+// A place where an event comes round, measured from the start of the first repeat.
+pub data Slot { at: Beats, event_index: Int }
 
-spec fn Pattern.has(self, occurrence: Occurrence) -> Bool {
-  0 <= occurrence.event_index < @events.size
-    and occurrence.at % @length == @events[occurrence.event_index].at
+spec fn Pattern.has(self, slot: Slot) -> Bool {
+  0 <= slot.event_index < @events.size and slot.at % @length == @events[slot.event_index].at
 }
 
 // Returns, in order, what starts in from..to if the pattern repeats forever.
-pub fn occurrences<Value>(pattern: Pattern<Value>, from: Beats, to: Beats) -> List<Occurrence> {
+pub fn slots<Value>(pattern: Pattern<Value>, from: Beats, to: Beats) -> List<Slot> {
   require 0 <= from
   claim every each in result { from <= each.at < to }
-  claim every each: Occurrence {
+  claim every each: Slot {
     result.count_of(each) == if from <= each.at < to and pattern.has(each) { 1 } else { 0 }
   }
 
-  var found = List<Occurrence>(), repeat_start = from - from % pattern.length
+  var found = List<Slot>(), repeat_start = from - from % pattern.length
   while repeat_start < to {
     invariant repeat_start >= 0 and repeat_start % pattern.length == 0
 
     first = pattern.count_before(from - repeat_start)
     for event_index in first..pattern.count_before(to - repeat_start) {
-      invariant every each: Occurrence {
+      invariant every each: Slot {
         is_passed = each.at < repeat_start
           or (each.at < repeat_start + pattern.length and each.event_index < event_index)
         found.count_of(each)
           == if from <= each.at < to and pattern.has(each) and is_passed { 1 } else { 0 }
       }
 
-      found.push(Occurrence { at: repeat_start + pattern.events[event_index].at, event_index })
+      found.push(Slot { at: repeat_start + pattern.events[event_index].at, event_index })
     }
 
     repeat_start += pattern.length

@@ -3,7 +3,7 @@ import ../downbeat { beats }
 fn tap(at: Position, value: Str) -> Event<Text> { Event { at, duration: 0, output: 0, value } }
 
 fn listed(pattern: Pattern<Text>, from: Int, to: Int) -> List<Text> {
-  occurrences(pattern, beats(from), beats(to))
+  slots(pattern, beats(from), beats(to))
     .map(found => "{pattern.events[found.event_index].value} {found.at}")
 }
 

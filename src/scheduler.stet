@@ -212,10 +212,10 @@ pub fn Scheduler.play(edit self, now: ClockTime) -> ignorable Duration {
 
   // The song never sets off with a pattern that was launched once about to start off its line.
   claim old @is_playing or every part in @parts {
-    if part.mode is :once(line) and not part.has_begun { grid.is_due(line, @map, @position) }
+    if part.mode is :once(when) and not part.has_begun { grid.is_due(when, @map, @position) }
   }
 
-  proof course.steering_ignores_pauses(@queue.cues)
+  proof course.order_ignores_pauses(@queue.cues)
   @queue.call_off_pauses()
   if not @is_playing {
     @relaunch_missed_parts()

@@ -15,7 +15,7 @@ fn Scheduler.cue(edit self, take command: Command<Value>, when: When) {
   claim @keeps_order_with(old self, old command, when)
   claim old command is :jump(_) | :hold_tempo(_) or @keeps_order(old self)
 
-  proof course.steering_ignores_others(@queue.cues, [Cue { command, when }])
+  proof course.order_ignores_others(@queue.cues, [Cue { command, when }])
   @queue.push(Cue { command, when })
   @obey_due_cues()
 }
@@ -28,10 +28,10 @@ fn Scheduler.relaunch_missed_parts(edit self) {
     @queue.cues,
     old @queue.cues + (old @parts).filter_map(part => (old self).relaunch_of(part)),
   )
-  claim course.steers_alike(@queue.cues, old @queue.cues)
+  claim course.has_same_jumps_and_tempos(@queue.cues, old @queue.cues)
 
   spec parts = @parts
-  proof course.steering_ignores_others(
+  proof course.order_ignores_others(
     @queue.cues,
     parts.filter_map(part => (old self).relaunch_of(part)),
   )
@@ -43,7 +43,7 @@ fn Scheduler.relaunch_missed_parts(edit self) {
       old @queue.cues + parts[..done].filter_map(each => (old self).relaunch_of(each)),
     )
 
-    if part.missed_line(@map, @position) is some(when) {
+    if part.must_wait_for(@map, @position) is some(when) {
       @queue.push(Cue { command: :launch(part), when })
     } else {
       @parts.push(part)

@@ -40,7 +40,7 @@ pub fn Scheduler.nearest_line(self, time: ClockTime, step: Length) -> Line? fail
   forecast = @forecast()
   next = @first_played(forecast, :lines(step), time)
   last =
-    spans.last_line_in(forecast, step, time) else spans.last_line_in(@history.spans, step, time)
+    spans.last_line_time(forecast, step, time) else spans.last_line_time(@history.spans, step, time)
   last_at = last else return next
   if last_at < @history.earliest { return next }
   if next is some(line) and line.heard_at - time < time - last_at { return next }

@@ -60,10 +60,10 @@ pub fn first_in(spans: [Span], target: Target, time: Duration) -> Line? {
 }
 
 // Returns when the last line before a time is played.
-pub fn last_line_in(spans: [Span], step: Length, time: Duration) -> Duration? {
+pub fn last_line_time(spans: [Span], step: Length, time: Duration) -> Duration? {
   cutoff = first_stamped(time)
   for span in reverse spans[..spans.partition_point(each => each.starts < cutoff)] {
-    if span.last_line(step, cutoff) is some(tick) { return stamp(span.time_of(tick)) }
+    if span.last_line_tick(step, cutoff) is some(tick) { return stamp(span.time_of(tick)) }
   }
 
   none
@@ -166,7 +166,7 @@ fn Span.first_position(self, target: Target, from: Position) -> Position? {
 
 // Returns the last line that it plays before a time, which has to be after its start. It's in that
 // time's lap or the one before.
-fn Span.last_line(self, step: Length, cutoff: FineTime) -> Tick? {
+fn Span.last_line_tick(self, step: Length, cutoff: FineTime) -> Tick? {
   if not @is_playing() { return none }
 
   passed = @tick_before(cutoff)
