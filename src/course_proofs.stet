@@ -87,6 +87,18 @@ internal proof fn tails_chain<Item: Exact>(last: [Item], middle: [Item], first: 
   claim if is_tail(last, middle) and is_tail(middle, first) { is_tail(last, first) }
 }
 
+// Keeping order also means that the held tempo stays as it is, unless a change to it was waiting.
+internal proof fn order_keeps_tempo<Value: Owned + Copy>(
+  cues: [Cue<Value>],
+  held: Tempo?,
+  before: [Cue<Value>],
+  held_before: Tempo?,
+) {
+  require keeps_order(cues, held, before, held_before)
+  require before.all(cue => cue.command is not :hold_tempo(_))
+  claim held == held_before and cues.all(cue => cue.command is not :hold_tempo(_))
+}
+
 // A command that happens takes the older ones of its kind with it, and leaves the other kind alone.
 internal proof fn leaves_in_order<Value: Owned + Copy>(
   cues: [Cue<Value>],

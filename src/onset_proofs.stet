@@ -60,7 +60,7 @@ internal proof fn origins_are_exact<Value: Owned + Copy>(
   onsets: [Onset],
   stretch: Stretch,
 ) {
-  require lists_onsets(onsets, parts, stretch.length)
+  require lists_onsets(onsets, parts, stretch.length) and parts.size <= Int.max_value()
   require every onset in onsets { is_onset(onset, parts, stretch.length) }
   claim every origin: Origin<Value> {
     offset = origin.position - Int(from)
@@ -68,37 +68,11 @@ internal proof fn origins_are_exact<Value: Owned + Copy>(
       0 <= offset < Int(stretch.length) and origin.heard_at == stretch.microsecond_at(offset)
     onsets.map(onset => origin_of(onset, parts, from, stretch)).count_of(origin)
       == if is_inside { sources(parts, origin, offset) } else { 0 }
-  }
-
-  prove every origin: Origin<Value> {
-    offset = origin.position - Int(from)
-    is_inside =
-      0 <= offset < Int(stretch.length) and origin.heard_at == stretch.microsecond_at(offset)
-    onsets.map(onset => origin_of(onset, parts, from, stretch)).count_of(origin)
-      == if is_inside { sources(parts, origin, offset) } else { 0 }
   } by {
-    origin_is_exact(parts, from, onsets, stretch, origin)
-  }
-}
-
-proof fn origin_is_exact<Value: Owned + Copy>(
-  parts: [Part<Value>],
-  from: Position,
-  onsets: [Onset],
-  stretch: Stretch,
-  origin: Origin<Value>,
-) {
-  require lists_onsets(onsets, parts, stretch.length) and parts.size <= Int.max_value()
-  require every onset in onsets { is_onset(onset, parts, stretch.length) }
-
-  spec offset = origin.position - Int(from)
-  spec is_inside =
-    0 <= offset < Int(stretch.length) and origin.heard_at == stretch.microsecond_at(offset)
-  claim onsets.map(onset => origin_of(onset, parts, from, stretch)).count_of(origin)
-    == if is_inside { sources(parts, origin, offset) } else { 0 }
-
-  if is_inside {
-    one_onset_per_source(parts, onsets, stretch.length, origin, Beats(offset), parts.size)
+    spec ticks = origin.position - Int(from)
+    if 0 <= ticks < Int(stretch.length) {
+      one_onset_per_source(parts, onsets, stretch.length, origin, Beats(ticks), parts.size)
+    }
   }
 }
 

@@ -103,14 +103,10 @@ pub spec fn Part.lined_up(self, map: SongMap, position: Position) -> Part<Value>
   }
 }
 
-pub spec fn Part.has_lined_up(self, was: Part<Value>, map: SongMap, position: Position) -> Bool {
-  identical(self, was.lined_up(map, position))
-}
-
 // A jump, a loop's turn or a new map can leave the playhead off a repeating part's line before that
 // has begun. It then comes in partway, since from its beginning it would be out of step for good.
 pub fn Part.line_up(edit self, map: SongMap, position: Position) {
-  claim @has_lined_up(old self, map, position)
+  claim identical(self, (old self).lined_up(map, position))
 
   if @mode is :repeating(when) and not @has_begun {
     @cursor = (position - grid.last_due(when, map, position)) % @pattern.length
@@ -138,7 +134,7 @@ pub spec fn Part.has_followed(
       at_bar_line = Int(was.cursor) - Int(from - map.bar_at(from).start)
       Int(@cursor) == (at_bar_line + Int(to - map.bar_at(to).start)).floor_mod(Int(@pattern.length))
     }
-    :repeating(_) => @has_lined_up(was, map, to)
+    :repeating(_) => identical(self, was.lined_up(map, to))
     :once(_) => @cursor == was.cursor
   }
 }

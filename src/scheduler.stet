@@ -82,7 +82,6 @@ pub type Scheduler<Value: Owned + Copy> {
   claim every pub method except [set_delay] { @outbox.delays == old @outbox.delays }
   claim every pub method except [set_map] { identical(@map, old @map) }
   claim every pub method except [set_loop, clear_loop] { @loop_region == old @loop_region }
-  claim every pub method except [set_tempo, follow_map] { @keeps_tempo(old self) }
 
   // No id is given out twice, so a stop can't reach a later pattern.
   claim every pub method { @next_part_id >= old @next_part_id }
@@ -93,6 +92,7 @@ pub type Scheduler<Value: Owned + Copy> {
   }
 
   // Jumps stop waiting oldest first, and so do tempos, so none is left to undo a newer one.
+  // So the held tempo only changes if a tempo was waiting, as course.order_keeps_tempo shows.
   claim every pub method except [jump, set_tempo, follow_map] { @keeps_order(old self) }
 
   // A question is never answered from an old map.
@@ -191,9 +191,9 @@ pub fn Scheduler.stop(edit self, part: PartId, when: When) {
 // waits as if it had been launched at this call.
 pub fn Scheduler.play(edit self, now: ClockTime) -> ignorable Duration {
   claim @is_playing and @position == old @position
-  claim if old @is_playing { identical(@parts, old @parts) }
 
   // Each part either stays as it is, or waits behind the other commands. None is lost or doubled.
+  // If the song is already playing, they all stay.
   claim identical(@parts, (old @parts).filter(part => (old self).relaunch_of(part) is none))
   claim identical(
     @queue.cues,

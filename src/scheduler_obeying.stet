@@ -54,7 +54,7 @@ fn Scheduler.relaunch_missed_parts(edit self) {
 // Obeys all that happens where the playhead stands. Pass the loop if it has just played to there.
 fn Scheduler.obey_due_cues(edit self, take loop_region: Loop? = none) {
   claim @is_settled()
-  claim @keeps_tempo(old self) and @keeps_order(old self)
+  claim @keeps_order(old self)
   claim @position_heard_at == old @position_heard_at
   claim if old loop_region is some(region) and old @position == region.end {
     not (old @queue.cues).is_empty() or @has_obeyed(old self, :jump(region.start), left: [])

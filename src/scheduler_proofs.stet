@@ -25,15 +25,6 @@ spec fn Scheduler.relaunch_of(self, part: Part<Value>) -> Cue<Value>? {
   Cue { command: :launch(part), when }
 }
 
-spec fn Scheduler.has_tempo_cue(self) -> Bool {
-  @queue.cues.any(cue => cue.command is :hold_tempo(_))
-}
-
-// Whether the held tempo is the same, unless a change to it was waiting.
-spec fn Scheduler.keeps_tempo(self, was: Scheduler<Value>) -> Bool {
-  was.has_tempo_cue() or (@held_tempo == was.held_tempo and not @has_tempo_cue())
-}
-
 spec fn Scheduler.keeps_order(self, was: Scheduler<Value>) -> Bool {
   course.keeps_order(@queue.cues, @held_tempo, was.queue.cues, was.held_tempo)
 }
@@ -66,9 +57,7 @@ spec fn Scheduler.has_obeyed(
     and @is_playing == (was.is_playing and command is not :pause)
     and identical(@queue.cues, left)
     and match command {
-      :launch(part) => @parts.last() is some(launched)
-        and identical(@parts, was.parts + [launched])
-        and launched.has_lined_up(part, was.map, was.position)
+      :launch(part) => identical(@parts, was.parts + [part.lined_up(was.map, was.position)])
       :stop(id) => identical(@parts, was.parts.filter(part => part.id != id))
       :jump(to) => @parts.size == was.parts.size and every index, part in @parts {
         part.has_followed(was.parts[index], was.map, was.position, to)

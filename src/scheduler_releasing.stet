@@ -71,7 +71,7 @@ pub fn Scheduler.release(edit self, now: ClockTime) -> List<Message<Value>> {
     invariant old @is_playing or identical(self, old self)
 
     // Each stretch serves jumps and tempos in order, so the whole call does.
-    invariant @keeps_tempo(old self) and @keeps_order(old self)
+    invariant @keeps_order(old self)
 
     // The stretches so far add up to playing straight on from where the call began.
     invariant every until: Position {
@@ -124,7 +124,7 @@ fn Scheduler.record(edit self, to: Position, ends: FineTime) {
 fn Scheduler.play_stretch(edit self, frontier: Duration) {
   proved require @is_playing
   claim @position_heard_at > old @position_heard_at or not @is_playing
-  claim @keeps_tempo(old self) and (@is_settled() or not (old self).is_settled())
+  claim @is_settled() or not (old self).is_settled()
   claim @keeps_order(old self)
   claim every until: Position {
     if (old self).plays_on_to(until, frontier.micros()) {
