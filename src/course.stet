@@ -47,7 +47,10 @@ internal fn next_interruption<Value>(
 ) -> Beats {
   var next: Beats = end_of_timeline
   if loop_region is some(region) and position < region.end { next = region.end }
-  for cue in cues { next = min(next, grid.next_due(cue.when, map, position)) }
+  for cue in cues {
+    next = min(next, grid.line_after(cue.when.step(), map, position))
+  }
+
   next
 }
 

@@ -97,7 +97,7 @@ pub spec fn Part.lined_up(self, map: SongMap, position: Position) -> Part<Value>
   match @mode {
     :repeating(when) if not @has_begun => Part {
       ..self,
-      cursor: (position - grid.last_due(when, map, position)) % @pattern.length,
+      cursor: (position - grid.line_until(when.step(), map, position)) % @pattern.length,
     }
     else => self
   }
@@ -109,7 +109,7 @@ pub fn Part.line_up(edit self, map: SongMap, position: Position) {
   claim identical(self, (old self).lined_up(map, position))
 
   if @mode is :repeating(when) and not @has_begun {
-    @cursor = (position - grid.last_due(when, map, position)) % @pattern.length
+    @cursor = (position - grid.line_until(when.step(), map, position)) % @pattern.length
   }
 }
 

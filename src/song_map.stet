@@ -20,6 +20,17 @@ spec fn covers_timeline<Setting>(sections: [Section<Setting>]) -> Bool {
 
 pub data Bar { start: Beats, end: Beats }
 
+// Returns the last line up to a position in the bar, where lines are a step apart from its start.
+internal fn Bar.line_until(self, step: Length, position: Position) -> Beats {
+  into_bar = position - @start
+  if into_bar < step { @start } else { position - into_bar % step }
+}
+
+// Returns the first such line after a position in the bar, which may be the next bar's start.
+internal fn Bar.line_after(self, step: Length, position: Position) -> Beats {
+  min(@line_until(step, position) + step, @end)
+}
+
 pub fn SongMap.new(tempo: Tempo, bar_length: Length) -> SongMap {
   claim every at: Position {
     result.tempo_at(at) == tempo and result.bar_at(at).start == at - at % bar_length
@@ -86,13 +97,12 @@ pub fn SongMap.bar_at(self, position: Position) -> Bar {
 
 // Beats are counted from the start of each bar, so a bar of 3 1/2 ends with half a beat.
 pub fn SongMap.is_on_beat(self, position: Position) -> Bool {
-  (position - @bar_at(position).start) % one_beat == 0
+  @bar_at(position).line_until(one_beat, position) == position
 }
 
 // Returns the first beat after a position.
 pub fn SongMap.next_beat(self, position: Position) -> Beats {
-  bar = @bar_at(position)
-  min(position - (position - bar.start) % one_beat + one_beat, bar.end)
+  @bar_at(position).line_after(one_beat, position)
 }
 
 fn index_at<Setting>(sections: [Section<Setting>], position: Position) -> Int {
