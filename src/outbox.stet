@@ -22,9 +22,21 @@ pub data Message<Value> {
   heard_at: Duration,
 }
 
-// An ending is kept in beats for as long as possible, so that it follows a change of tempo. The
-// start's send_at isn't used, and doesn't follow a change of delay.
-data Note<Value> { start: Message<Value>, remaining: Beats }
+// An event that has started and not yet ended. Its ending is kept in beats for as long as possible,
+// so that it follows a change of tempo.
+data Note<Value> {
+  occurrence: Int,
+  part: PartId,
+  output: Size,
+  value: Value,
+  start_heard_at: Duration,
+  remaining: Beats,
+}
+
+fn Note.new<Value: Owned + Copy>(start: Message<Value>, remaining: Beats) -> Note<Value> {
+  Message { occurrence, part, output, value, heard_at, .. } = start
+  Note { occurrence, part, output, value, start_heard_at: heard_at, remaining }
+}
 
 pub type Outbox<Value: Owned + Copy> {
   pub readonly delays: List<Delay>,
@@ -62,7 +74,11 @@ pub type Outbox<Value: Owned + Copy> {
   claim every occurrence, start in @starts { start.occurrence == occurrence }
   claim every message in @released { agrees(message, @starts) }
   claim every message in @waiting { agrees(message, @starts) }
-  claim every note in @sounding { note.start.edge is :start and is_note_of(note, @starts) }
+  claim every note in @sounding {
+    @starts.get(note.occurrence) is some(start)
+      and start.edge is :start
+      and identical(note, Note.new(start, note.remaining))
+  }
 
   // No ending is sent before its start, though they may be sent with different delays.
   claim every message in @released { @starts[message.occurrence].send_at <= message.send_at }
@@ -177,22 +193,17 @@ spec fn agrees<Value>(message: Message<Value>, starts: [Message<Value>]) -> Bool
     and (message.edge is :end or identical(message, starts[message.occurrence]))
 }
 
-spec fn is_note_of<Value>(note: Note<Value>, starts: [Message<Value>]) -> Bool {
-  starts.get(note.start.occurrence) is some(start)
-    and identical(start, Message { ..note.start, send_at: start.send_at })
-}
-
 // Whether nothing that it holds is to be heard after this microsecond.
 pub spec fn Outbox.is_behind(self, heard_at: Int) -> Bool {
   @waiting.all(message => message.heard_at.micros() <= heard_at)
-    and @sounding.all(note => note.start.heard_at.micros() <= heard_at)
+    and @sounding.all(note => note.start_heard_at.micros() <= heard_at)
 }
 
 // Whether it holds only what's heard by the end of a stretch, and no note runs out before it
 // starts.
 pub spec fn Outbox.fits(self, stretch: Stretch) -> Bool {
   @is_behind(stretch.microsecond_at(Int(stretch.length))) and every note in @sounding {
-    note.start.heard_at.micros() <= stretch.microsecond_at(Int(note.remaining))
+    note.start_heard_at.micros() <= stretch.microsecond_at(Int(note.remaining))
   }
 }
 
@@ -206,7 +217,7 @@ pub spec fn tally<Value>(messages: [Message<Value>], edge: Edge, occurrence: Int
 }
 
 spec fn notes_of<Value>(notes: [Note<Value>], occurrence: Int) -> Int {
-  notes.count(note => note.start.occurrence == occurrence)
+  notes.count(note => note.occurrence == occurrence)
 }
 
 pub fn Outbox.new(take delays: List<Delay>) -> Outbox<Value> {
@@ -252,7 +263,7 @@ internal fn Outbox.start(
   claim is_start_of(@starts[old @starts.size], part, event, stretch.microsecond_at(Int(offset)))
   claim identical(
     @sounding,
-    old @sounding + [Note { start: @starts[old @starts.size], remaining: offset + event.duration }],
+    old @sounding + [Note.new(@starts[old @starts.size], offset + event.duration)],
   )
 
   heard_at = stretch.heard_at(offset)
@@ -268,8 +279,8 @@ internal fn Outbox.start(
 
   @next_occurrence += 1
   @starts = proof_only(@starts + [start])
+  @sounding.push(Note.new(start, offset + event.duration))
   @waiting.push(start)
-  @sounding.push(Note { start, remaining: offset + event.duration })
 }
 
 // Ends the notes that run out during a stretch, and counts the others down.
@@ -285,7 +296,7 @@ internal fn Outbox.pass(edit self, stretch: Stretch) {
   claim every note in old @sounding {
     note.remaining >= stretch.length or any message in @waiting {
       message.edge is :end
-        and message.occurrence == note.start.occurrence
+        and message.occurrence == note.occurrence
         and message.heard_at.micros() == stretch.microsecond_at(Int(note.remaining))
     }
   }
@@ -298,7 +309,7 @@ internal fn Outbox.pass(edit self, stretch: Stretch) {
     }
 
     if note.remaining < stretch.length {
-      @waiting.push(ending(note.start, stretch.heard_at(note.remaining), @delays, @released_until))
+      @waiting.push(ending(note, stretch.heard_at(note.remaining), @delays, @released_until))
     } else {
       @sounding.push(Note { ..note, remaining: note.remaining - stretch.length })
     }
@@ -309,7 +320,7 @@ internal fn Outbox.pass(edit self, stretch: Stretch) {
 internal fn Outbox.cut(edit self, parts: Set<PartId>, heard_at: Duration) {
   proved require @is_open(heard_at.micros()) and @is_behind(heard_at.micros())
   claim @is_behind(heard_at.micros())
-  claim identical(@sounding, (old @sounding).filter(note => not parts.has(note.start.part)))
+  claim identical(@sounding, (old @sounding).filter(note => not parts.has(note.part)))
   claim every part: PartId {
     if parts.has(part) { not @is_sounding(part) } else { @keeps_notes(old self, part) }
   }
@@ -318,15 +329,15 @@ internal fn Outbox.cut(edit self, parts: Set<PartId>, heard_at: Duration) {
     invariant every occurrence: Int {
       tally(@waiting, :end, occurrence)
         == tally(old @waiting, :end, occurrence)
-          + notes_of(@sounding[..index].filter(done => parts.has(done.start.part)), occurrence)
+          + notes_of(@sounding[..index].filter(done => parts.has(done.part)), occurrence)
     }
 
-    if parts.has(note.start.part) {
-      @waiting.push(ending(note.start, heard_at, @delays, @released_until))
+    if parts.has(note.part) {
+      @waiting.push(ending(note, heard_at, @delays, @released_until))
     }
   }
 
-  @sounding.retain(note => not parts.has(note.start.part))
+  @sounding.retain(note => not parts.has(note.part))
 }
 
 // Removes and returns the messages that are to be sent before the horizon.
@@ -361,30 +372,31 @@ pub fn Outbox.release(edit self, horizon: Duration) -> List<Message<Value>> {
 }
 
 pub spec fn Outbox.is_sounding(self, part: PartId) -> Bool {
-  @sounding.any(note => note.start.part == part)
+  @sounding.any(note => note.part == part)
 }
 
 // Whether a part has the same notes sounding, each with as long to go.
 pub spec fn Outbox.keeps_notes(self, was: Outbox<Value>, part: PartId) -> Bool {
   every note: Note<Value> {
-    note.start.part != part or @sounding.count_of(note) == was.sounding.count_of(note)
+    note.part != part or @sounding.count_of(note) == was.sounding.count_of(note)
   }
 }
 
-pub fn Outbox.sounding_parts(self) -> Set<PartId> { Set.of(@sounding.map(note => note.start.part)) }
+pub fn Outbox.sounding_parts(self) -> Set<PartId> { Set.of(@sounding.map(note => note.part)) }
 
 pub fn Outbox.is_silent(self) -> Bool { @sounding.is_empty() }
 
 pub fn Outbox.is_empty(self) -> Bool { @is_silent() and @waiting.is_empty() }
 
 fn ending<Value: Owned>(
-  take start: Message<Value>,
+  take note: Note<Value>,
   heard_at: Duration,
   delays: [Delay],
   released_until: Duration,
 ) -> Message<Value> {
-  send_at = send_time(heard_at, delays[start.output], released_until)
-  Message { ..start, edge: :end, send_at, heard_at }
+  Note { occurrence, part, output, value, .. } = take note
+  send_at = send_time(heard_at, delays[output], released_until)
+  Message { edge: :end, occurrence, part, output, value, send_at, heard_at }
 }
 
 // A delay that has just been lengthened can reach back into time that has been released. Nothing
