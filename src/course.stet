@@ -39,7 +39,7 @@ internal fn Command.steer(
 
 // Returns how far the playhead plays straight on from a position, which is to a command's line, the
 // loop's end or the timeline's end.
-internal fn next_interruption<Value>(
+internal inline fn next_interruption<Value>(
   cues: [Cue<Value>],
   map: SongMap,
   loop_region: Loop?,
@@ -59,7 +59,7 @@ internal fn next_interruption<Value>(
 //
 // A loop only turns if the playhead plays up to its end, and not if it jumps there. So pass the
 // loop only when the playhead has just played, and the first call uses it up.
-internal fn next_command<Value>(
+internal inline fn next_command<Value>(
   edit cues: List<Cue<Value>>,
   map: SongMap,
   edit loop_region: Loop?,
@@ -75,7 +75,7 @@ internal fn next_command<Value>(
 }
 
 // Removes a command that's about to happen, along with those that it calls off.
-fn take_command<Value>(edit cues: List<Cue<Value>>, index: Int) -> Command<Value> {
+inline fn take_command<Value>(edit cues: List<Cue<Value>>, index: Int) -> Command<Value> {
   claim identical(result, (old cues)[index].command)
     and identical(cues, left_after(old cues, index))
 
@@ -96,7 +96,7 @@ fn Command.overrides(self, older: Command<Value>) -> Bool {
 }
 
 // A command would otherwise wait forever in a loop that has no bar line, or no beat.
-fn free_at_turn<Value>(edit cues: List<Cue<Value>>, map: SongMap, region: Loop) {
+inline fn free_at_turn<Value>(edit cues: List<Cue<Value>>, map: SongMap, region: Loop) {
   claim is_freed_at_turn(cues, old cues, map, region)
 
   for edit cue in cues {

@@ -29,13 +29,13 @@ data Note<Value> {
   part: PartId,
   output: Size,
   value: Value,
-  start_heard_at: Duration,
+  start_heard_at: ProofOnly<Duration>,
   remaining: Beats,
 }
 
 fn Note.new<Value: Owned + Copy>(start: Message<Value>, remaining: Beats) -> Note<Value> {
   Message { occurrence, part, output, value, heard_at, .. } = start
-  Note { occurrence, part, output, value, start_heard_at: heard_at, remaining }
+  Note { occurrence, part, output, value, start_heard_at: proof_only(heard_at), remaining }
 }
 
 pub type Outbox<Value: Owned + Copy> {

@@ -105,5 +105,5 @@ fn Scheduler.follow_jump(edit self, from: Position) {
     part.line_up(@map, @position)
   }
 
-  @outbox.cut(moved, @playhead_time())
+  if not moved.is_empty() { @outbox.cut(moved, @playhead_time()) }
 }
