@@ -59,18 +59,26 @@ internal inline fn next_interruption<Value>(
 //
 // A loop only turns if the playhead plays up to its end, and not if it jumps there. So pass the
 // loop only when the playhead has just played, and the first call uses it up.
-internal inline fn next_command<Value>(
+internal inline fn next_command<Value: Owned + Copy>(
   edit cues: List<Cue<Value>>,
   map: SongMap,
   edit loop_region: Loop?,
   position: Position,
 ) -> Command<Value>? {
+  claim every held: Tempo? { keeps_order(cues, held_after(result, held), old cues, held) }
+  claim if old loop_region is some(region) and position == region.end {
+    result is some(:jump(to))
+      and to == region.start
+      and is_freed_at_turn(cues, old cues, map, region)
+  }
+
   if loop_region.take() is some(region) and position == region.end {
     free_at_turn(edit cues, map, region)
     return :jump(region.start)
   }
 
   index = try cues.find_where(cue => grid.is_due(cue.when, map, position))
+  proof leaves_in_order(cues, index)
   take_command(edit cues, index)
 }
 
@@ -99,7 +107,9 @@ fn Command.overrides(self, older: Command<Value>) -> Bool {
 inline fn free_at_turn<Value>(edit cues: List<Cue<Value>>, map: SongMap, region: Loop) {
   claim is_freed_at_turn(cues, old cues, map, region)
 
-  for edit cue in cues {
+  for done, edit cue in cues {
+    invariant every earlier in 0..done { not is_jump_at_turn((old cues)[earlier], map, region) }
+
     if not grid.is_ever_due(cue.when, map, region) { cue.when = :now }
 
     // Those after a jump are judged by where it lands.

@@ -8,8 +8,9 @@ internal spec fn left_after<Value>(cues: [Cue<Value>], index: Int) -> [Cue<Value
   require 0 <= index < cues.size
 
   command = cues[index].command
-  if command is :stop(_) { return survivors(cues[..index] + cues[index + 1..], command) }
-  survivors(cues[..index], command) + cues[index + 1..]
+  newer = cues[index + 1..]
+  survivors(cues[..index], command)
+    + if command is :stop(_) { survivors(newer, command) } else { newer }
 }
 
 // The older commands that a command doesn't call off.
@@ -52,6 +53,10 @@ internal spec fn keeps_order<Value>(
 ) -> Bool {
   is_tail(jumps_in(cues), jumps_in(before))
     and is_tail([held] + tempos_in(cues), [held_before] + tempos_in(before))
+}
+
+spec fn held_after<Value>(command: Command<Value>?, held: Tempo?) -> Tempo? {
+  if command is some(:hold_tempo(tempo)) { tempo } else { held }
 }
 
 // Whether two lists have the same jumps and the same tempos, in the same order.
@@ -100,20 +105,24 @@ internal proof fn order_keeps_tempo<Value: Owned + Copy>(
 }
 
 // A command that happens takes the older ones of its kind with it, and leaves the other kind alone.
-internal proof fn leaves_in_order<Value: Owned + Copy>(
-  cues: [Cue<Value>],
-  index: Int,
-  held: Tempo?,
-) {
+proof fn leaves_in_order<Value: Owned + Copy>(cues: [Cue<Value>], index: Int) {
   require 0 <= index < cues.size
 
   spec command = cues[index].command
-  spec now_held = if command is :hold_tempo(tempo) { tempo } else { held }
-  claim is_tail(jumps_in(left_after(cues, index)), jumps_in(cues))
-  claim is_tail([now_held] + tempos_in(left_after(cues, index)), [held] + tempos_in(cues))
+  claim every held: Tempo? {
+    keeps_order(left_after(cues, index), held_after(command, held), cues, held)
+  }
 
-  jumps_and_tempos_left(cues[..index], command)
-  jumps_and_tempos_left(cues[..index] + cues[index + 1..], command)
+  spec older = cues[..index]
+  spec newer = cues[index + 1..]
+  spec left = left_after(cues, index)
+  jumps_and_tempos_left(older, command)
+  jumps_and_tempos_left(newer, command)
+  prove identical(cues, older + [cues[index]] + newer)
+  prove jumps_in(cues) == jumps_in(older) + jumps_in([cues[index]]) + jumps_in(newer)
+  prove tempos_in(cues) == tempos_in(older) + tempos_in([cues[index]]) + tempos_in(newer)
+  prove jumps_in(left) == jumps_in(survivors(older, command)) + jumps_in(newer)
+  prove tempos_in(left) == tempos_in(survivors(older, command)) + tempos_in(newer)
 }
 
 proof fn jumps_and_tempos_left<Value: Owned + Copy>(older: [Cue<Value>], command: Command<Value>) {

@@ -18,6 +18,7 @@ internal fn When.step(self) -> Length {
 
 pub fn is_due(when: When, map: SongMap, position: Position) -> Bool {
   claim result == is_line(when.step(), map, position)
+  claim if when is :next_beat { result == map.is_on_beat(position) }
 
   when is :now or line_until(when.step(), map, position) == position
 }

@@ -53,16 +53,21 @@ fn Scheduler.relaunch_missed_parts(edit self) {
 
 // Obeys all that happens where the playhead stands. Pass the loop if it has just played to there.
 fn Scheduler.obey_due_cues(edit self, take loop_region: Loop? = none) {
-  claim @is_settled()
-  claim @keeps_order(old self)
+  claim @is_settled() and @keeps_order(old self) and @has_arrived(old self, old loop_region)
   claim @position_heard_at == old @position_heard_at
-  claim if old loop_region is some(region) and old @position == region.end {
-    not (old @queue.cues).is_empty() or @has_obeyed(old self, :jump(region.start), left: [])
-  } else {
-    @has_served(old self)
-  }
 
-  while @queue.next_command(@map, edit loop_region, @position) is some(command) { @obey(command) }
+  while @queue.next_command(@map, edit loop_region, @position) is some(command) {
+    decreases @queue.cues.size + if loop_region is none { 0 } else { 1 }
+    invariant @keeps_order(old self)
+
+    // Either nothing has happened yet, or whatever had to happen by itself has, and was the last.
+    invariant (identical(self, old self) and loop_region == old loop_region)
+      or (loop_region is none
+        and @has_arrived(old self, old loop_region)
+        and (@is_settled() or not (old self).has_at_most_one_step(old loop_region)))
+
+    @obey(command)
+  }
 }
 
 fn Scheduler.obey(edit self, take command: Command<Value>) {

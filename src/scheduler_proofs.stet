@@ -115,6 +115,22 @@ spec fn Scheduler.has_taken(
   }
 }
 
+// Whether a loop that had to turn has turned, if no command was waiting, and whether otherwise the
+// commands have been served.
+spec fn Scheduler.has_arrived(self, was: Scheduler<Value>, loop_region: Loop?) -> Bool {
+  if loop_region is some(region) and was.position == region.end {
+    not was.queue.cues.is_empty() or @has_obeyed(was, :jump(region.start), left: [])
+  } else {
+    @has_served(was)
+  }
+}
+
+// Whether a turn or a command happens by itself, if anything does.
+spec fn Scheduler.has_at_most_one_step(self, loop_region: Loop?) -> Bool {
+  if loop_region is some(region) and @position == region.end { return @queue.cues.is_empty() }
+  @is_settled() or any at in 0..@queue.cues.size { @serves_alone(at) }
+}
+
 // Whether nothing has changed if no command was due, and one that was due by itself has been
 // obeyed, and has called off just what it should.
 spec fn Scheduler.has_served(self, was: Scheduler<Value>) -> Bool {

@@ -23,6 +23,8 @@ pub data Bar { start: Beats, end: Beats }
 // Returns the last line up to a position in the bar, where lines are a step apart from its start.
 internal fn Bar.line_until(self, step: Length, position: Position) -> Beats {
   into_bar = position - @start
+
+  // This saves a division for each command that waits for a bar line.
   if into_bar < step { @start } else { position - into_bar % step }
 }
 
@@ -102,6 +104,11 @@ pub fn SongMap.is_on_beat(self, position: Position) -> Bool {
 
 // Returns the first beat after a position.
 pub fn SongMap.next_beat(self, position: Position) -> Beats {
+  claim result > position
+  claim every at: Position {
+    if position < at <= result { @is_on_beat(at) == (at == result) }
+  }
+
   @bar_at(position).line_after(one_beat, position)
 }
 
