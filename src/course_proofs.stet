@@ -115,14 +115,12 @@ proof fn leaves_in_order<Value: Owned + Copy>(cues: [Cue<Value>], index: Int) {
 
   spec older = cues[..index]
   spec newer = cues[index + 1..]
-  spec left = left_after(cues, index)
   jumps_and_tempos_left(older, command)
   jumps_and_tempos_left(newer, command)
+
+  // The prover needs to be shown the list in three pieces, since the middle one may be a tempo.
   prove identical(cues, older + [cues[index]] + newer)
-  prove jumps_in(cues) == jumps_in(older) + jumps_in([cues[index]]) + jumps_in(newer)
   prove tempos_in(cues) == tempos_in(older) + tempos_in([cues[index]]) + tempos_in(newer)
-  prove jumps_in(left) == jumps_in(survivors(older, command)) + jumps_in(newer)
-  prove tempos_in(left) == tempos_in(survivors(older, command)) + tempos_in(newer)
 }
 
 proof fn jumps_and_tempos_left<Value: Owned + Copy>(older: [Cue<Value>], command: Command<Value>) {

@@ -80,10 +80,14 @@ pub fn Scheduler.release(edit self, now: ClockTime) -> List<Message<Value>> {
 
     spec before = self
     @play_stretch(frontier)
+
+    // This repeats the invariant, because the prover needs a place to be given the lemmas.
     prove every until: Position {
       if (old self).plays_on_to(until, needed) { @position <= until and @has_played(old self) }
     } by {
       times_add(@map, before.held_tempo, Int(old @position), Int(before.position), Int(until))
+
+      // This stretch played straight on too, so it joins up with those before it.
       prove before.plays_on_to(until, needed)
       plays_on(old self, before, self)
     }
