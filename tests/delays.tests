@@ -1,11 +1,12 @@
-import downbeat { DelayTooLong, Event, Message, NoSuchOutput, Pattern, Scheduler, SongMap, beats }
+import downbeat { DelayTooLong, Event, NoSuchOutput, Pattern, Scheduler, beats }
+import ./helpers { ages, delayed_scheduler, sent, under_way }
 
 const drum = 0
 const lamp = 1
 
 // A beat lasts a second, and each output has a note for the first half of every beat.
 fn sound_check(lamp_delay: downbeat.Delay = 0.75s) -> Scheduler<Text> {
-  var song = Scheduler<Text>.new(SongMap.new(60, beats(4)), [0.1s, lamp_delay], lookahead: 0.25s)
+  var song = delayed_scheduler([0.1s, lamp_delay])
   pulse = Pattern<Text>.new(beats(1), [
     Event { at: 0, duration: beats(1, 2), output: drum, value: "drum" },
     Event { at: 0, duration: beats(1, 2), output: lamp, value: "lamp" },
@@ -13,24 +14,6 @@ fn sound_check(lamp_delay: downbeat.Delay = 0.75s) -> Scheduler<Text> {
 
   song.launch(pulse, :now)
   song
-}
-
-// Beat 0 is heard at 0s.
-fn released_at(now: Duration) -> Scheduler<Text> {
-  var song = sound_check()
-  song.play(-1s)
-  _ = song.release(now)
-  song
-}
-
-// "+a 1>2" is a start that's sent at 1s and heard at 2s, and "-a 1>2" is such an ending.
-fn sent(messages: [Message<Text>]) -> Text {
-  messages
-    .map(message => {
-      times = "{message.send_at.float_seconds()}>{message.heard_at.float_seconds()}"
-      "{if message.edge is :start { "+" } else { "-" }}{message.value} {times}"
-    })
-    .join(", ")
 }
 
 test "play goes by a delay that was set before it" {
@@ -52,7 +35,7 @@ test "a new delay applies to the ending of a note whose start was released" {
 }
 
 test "a longer delay brings a waiting message into an earlier window" {
-  var song = released_at(0.5s)
+  var song = under_way(0.5s, sound_check())
   song.set_delay(drum, 0.2s)
   expect sent(song.release(0.55s)) == "-lamp 0.75>1.5"
   expect sent(song.release(0.56s)) == "+drum 0.8>1"
@@ -60,7 +43,7 @@ test "a longer delay brings a waiting message into an earlier window" {
 
 test "commands respond sooner once the longest delay is shortened" {
   (delay, playhead_time, paused_at) = each((0.25s, 3.75s, 4), (0.75s, 4.25s, 8))
-  var song = released_at(0.5s)
+  var song = under_way(0.5s, sound_check())
   song.set_delay(lamp, delay)
   expect song.when_played(beats(3), from: 0s) == 3s
   _ = song.release(3.25s)
@@ -72,7 +55,7 @@ test "commands respond sooner once the longest delay is shortened" {
 }
 
 test "a shorter delay holds back the last ending of a pause" {
-  var song = released_at(0.25s)
+  var song = under_way(0.25s, sound_check())
   song.pause(:now)
   song.set_delay(lamp, 0s)
   expect song.release(1s).all(message => message.output != lamp)
@@ -82,7 +65,7 @@ test "a shorter delay holds back the last ending of a pause" {
 }
 
 test "a change that's refused, or is changed straight back, leaves no trace" {
-  var song = released_at(0.5s)
+  var song = under_way(0.5s, sound_check())
   output = each(2, -1)
   expect song.set_delay(output, 0.3s) fails NoSuchOutput { output }
   expect song.set_delay(lamp, 1h) fails DelayTooLong { .. }
@@ -93,21 +76,21 @@ test "a change that's refused, or is changed straight back, leaves no trace" {
 }
 
 test "a message that a longer delay would put in a released window is sent as that ends" {
-  var song = released_at(0.5s)
+  var song = under_way(0.5s, sound_check())
   song.set_delay(drum, 0.5s)
   expect song.release(each(0s, 0.5s)).is_empty()
   expect sent(song.release(1s)) == "+drum 0.75>1, -lamp 0.75>1.5, -drum 1>1.5"
 }
 
 test "such a message gets its own time back if the delay is shortened again" {
-  var song = released_at(0.5s)
+  var song = under_way(0.5s, sound_check())
   song.set_delay(drum, 0.5s)
   song.set_delay(drum, 0.1s)
   expect sent(song.release(1s)) == "-lamp 0.75>1.5, +drum 0.9>1"
 }
 
 test "a delay that reaches past the playhead loses no note" {
-  var song = released_at(0.5s)
+  var song = under_way(0.5s, sound_check())
   song.set_delay(lamp, 2s)
   expect song.playhead_time() == 1.5s
   expect sent(song.release(1s))
@@ -116,7 +99,7 @@ test "a delay that reaches past the playhead loses no note" {
 }
 
 test "an ending isn't sent before a start that was released with a shorter delay" {
-  var song = released_at(0.25s)  // The lamp's start for beat 1 is sent at 0.25s.
+  var song = under_way(0.25s, sound_check())  // The lamp's start for beat 1 is sent at 0.25s.
   song.set_delay(lamp, 2s)
   song.pause(:now)
   expect sent(song.release(1s)) == "-lamp 0.5>1.25, +drum 0.9>1, -drum 1.15>1.25"
@@ -142,7 +125,6 @@ test "resuming leaves room for a longer delay, even if the clock has gone back" 
 }
 
 test "the longest delay that there is can be set, and taken back" {
-  ages = 24h * 365 * 5000
   var song = sound_check(lamp_delay: ages - each(0s, 5s))
   song.set_delay(lamp, 0.75s)
   song.set_delay(lamp, ages)
@@ -154,7 +136,7 @@ test "the longest delay that there is can be set, and taken back" {
 }
 
 test "a mistyped delay is refused, and doesn't run away with the show" {
-  var song = released_at(0.5s)
+  var song = under_way(0.5s, sound_check())
   expect song.set_delay(lamp, 200s) fails DelayTooLong { delay: 200s, limit: 5.75s }
   expect song.delays() == [0.1s, 0.75s]
   expect sent(song.release(0.51s)) == "-lamp 0.75>1.5"
@@ -166,7 +148,7 @@ test "a mistyped delay is refused, and doesn't run away with the show" {
 }
 
 test "the limit goes by the delays at the outset, and an unknown output is reported first" {
-  var song = if each(true, false) { sound_check() } else { released_at(0.5s) }
+  var song = if each(true, false) { sound_check() } else { under_way(0.5s, sound_check()) }
   expect song.set_delay(drum, 5.750001s) fails DelayTooLong { limit: 5.75s, .. }
   song.set_delay(drum, 5.75s)
   expect song.set_delay(lamp, 5.750001s) fails DelayTooLong { limit: 5.75s, .. }
@@ -179,7 +161,7 @@ test "the limit goes by the delays at the outset, and an unknown output is repor
 }
 
 test "the largest step that's allowed costs a burst of messages, and five seconds of control" {
-  var song = released_at(0.5s)
+  var song = under_way(0.5s, sound_check())
   song.set_delay(lamp, 5.75s)
   burst = song.release(0.51s)
   expect burst.size == 11 and burst.all(message => message.send_at == 0.75s)

@@ -1,7 +1,7 @@
 // What's heard at a time.
 
 import downbeat { Heard, Scheduler, SongMap, TooLongAgo, beats }
-import ./helpers { delayed_scheduler, plain_scheduler }
+import ./helpers { ages, delayed_scheduler, plain_scheduler, under_way }
 
 // Gives the position to a thousandth of a beat, since a microsecond holds several ticks.
 fn status(song: Scheduler<Text>, time: Duration) -> Text {
@@ -17,8 +17,7 @@ fn rounded(distance: downbeat.Beats) -> F64 {
 test "a loop is followed to the tick, behind the playhead and for years ahead" {
   var song = delayed_scheduler()
   song.set_loop(0, beats(4))
-  song.play(-1s)
-  _ = song.release(3.5s)
+  song = under_way(3.5s, song)
   expect song.playhead_time() == 4.5s
   expect status(song, -0.5s) == "paused 0 at 60, bar 1 + 0"
   expect status(song, 3.5s) == "playing 3.5 at 60, bar 1 + 3.5"
@@ -28,9 +27,7 @@ test "a loop is followed to the tick, behind the playhead and for years ahead" {
 }
 
 test "waiting commands show from the time at which they'll be heard" {
-  var song = delayed_scheduler()
-  song.play(-1s)
-  _ = song.release(0.5s)
+  var song = under_way(0.5s)
   song.set_tempo(120, :next_beat)
   song.jump(beats(16), :next_bar)
   expect status(song, 1_999_999us) == "playing 2 at 60, bar 1 + 2"
@@ -40,9 +37,7 @@ test "waiting commands show from the time at which they'll be heard" {
 }
 
 test "a song that will pause stays paused, unless play calls that off" {
-  var song = delayed_scheduler()
-  song.play(-1s)
-  _ = song.release(0.5s)
+  var song = under_way(0.5s)
   song.pause(:next_bar)
   expect status(song, 10s) == "paused 4 at 60, bar 2 + 0"
   song.play(0.5s)
@@ -60,9 +55,7 @@ test "a pause that's waiting is judged by where a jump lands" {
 }
 
 test "a command that runs during a pause shows from the playhead's time" {
-  var song = delayed_scheduler()
-  song.play(-1s)
-  _ = song.release(0.5s)
+  var song = under_way(0.5s)
   song.pause(:next_bar)
   _ = song.release(5s)
   song.jump(beats(8), :now)
@@ -73,9 +66,7 @@ test "a command that runs during a pause shows from the playhead's time" {
 }
 
 test "what was heard keeps the tempo and the bars of its own map" {
-  var song = delayed_scheduler()
-  song.play(-1s)
-  _ = song.release(4.5s)
+  var song = under_way(4.5s)
   song.set_map(SongMap.new(120, beats(3)))
   if each(true, false) { _ = song.release(8s) }
   expect status(song, 5s) == "playing 5 at 60, bar 2 + 1"
@@ -83,9 +74,7 @@ test "what was heard keeps the tempo and the bars of its own map" {
 }
 
 test "a question can go back to ten seconds before the greatest release" {
-  var song = delayed_scheduler()
-  song.play(-1s)
-  _ = song.release(30s)
+  var song = under_way(30s)
   _ = song.release(25s)
   expect status(song, 20s) == "playing 20 at 60, bar 6 + 0"
   expect song.what_is_heard(19_999_999us) fails TooLongAgo { earliest: 20s }
@@ -95,7 +84,7 @@ test "until the first release, nothing is refused" {
   var song = delayed_scheduler()
   song.jump(beats(5), :now)
   if each(true, false) { song.play(1h) }
-  expect status(song, each(-24h * 365 * 5000, 0s)) == "paused 5 at 60, bar 2 + 1"
+  expect status(song, each(-ages, 0s)) == "paused 5 at 60, bar 2 + 1"
 }
 
 test "a bar that's cut short counts as one" {

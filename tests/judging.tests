@@ -1,7 +1,7 @@
 // Which line is nearest to a time.
 
 import downbeat { Line, Scheduler, SongMap, TooLongAgo, beats }
-import ./helpers { delayed_scheduler }
+import ./helpers { delayed_scheduler, under_way }
 
 fn nearest(song: Scheduler<Text>, time: Duration, step: downbeat.Length = beats(1)) -> Text {
   line = song.nearest_line(time, step) else return "none"
@@ -11,8 +11,7 @@ fn nearest(song: Scheduler<Text>, time: Duration, step: downbeat.Length = beats(
 test "a hit just before a loop turns belongs to its start, and a tie to the earlier line" {
   var song = delayed_scheduler()
   song.set_loop(0, beats(4))
-  song.play(-1s)
-  _ = song.release(3.5s)
+  song = under_way(3.5s, song)
   expect nearest(song, 3.98s) == "0@4"
   expect nearest(song, 3.5s) == "3@3"
   expect nearest(song, 2.3s, step: beats(1, 3)) == "2 1/3@2.333333"
@@ -23,8 +22,7 @@ test "a loop that's between lines has none" {
   var song = delayed_scheduler()
   song.jump(beats(1, 4), :now)
   song.set_loop(beats(1, 4), beats(3, 4))
-  song.play(-1s)
-  _ = song.release(3.5s)
+  song = under_way(3.5s, song)
   expect nearest(song, each(3.5s, 1_000_000_000s)) == "none"
 }
 
@@ -37,9 +35,7 @@ test "the nearest line may be in the lap before, or before the loop" {
 }
 
 test "the lines on each side of a pause are those that are played" {
-  var song = delayed_scheduler()
-  song.play(-1s)
-  _ = song.release(0.5s)
+  var song = under_way(0.5s)
   song.pause(:next_bar)
   _ = song.release(5s)
   song.jump(beats(8), :now)
@@ -49,9 +45,7 @@ test "the lines on each side of a pause are those that are played" {
 }
 
 test "lines follow the bars of the map that they're played by" {
-  var song = delayed_scheduler()
-  song.play(-1s)
-  _ = song.release(4.5s)
+  var song = under_way(4.5s)
   song.set_map(SongMap.new(120, beats(3)))
   if each(true, false) { _ = song.release(8s) }
   expect nearest(song, 4.4s, step: beats(4)) == "4@4"
@@ -68,9 +62,7 @@ test "steps are counted from each bar's start" {
 }
 
 test "a line before the ten-second limit doesn't count" {
-  var song = delayed_scheduler()
-  song.play(-1s)
-  _ = song.release(30s)
+  var song = under_way(30s)
   _ = song.release(25s)
   expect song.nearest_line(19_999_999us, beats(1)) fails TooLongAgo { earliest: 20s }
   expect nearest(song, 20.3s) == "20@20"

@@ -1,5 +1,5 @@
 import downbeat { EmptyLoop, Pattern, Position, Scheduler, SongMap, beats }
-import ./helpers { delayed_scheduler, heard, letters, note, plain_scheduler, starts }
+import ./helpers { delayed_scheduler, heard, letters, note, plain_scheduler, starts, under_way }
 
 test "one call can cover several laps, and none plays the loop's end" {
   var song = plain_scheduler()
@@ -80,7 +80,7 @@ fn loop_now(edit song: Scheduler<Text>, start: Position, end: Position) {
 }
 
 test "a bar that the playhead has left only loops if it jumps back" {
-  var song = delayed_scheduler()
+  var song = delayed_scheduler([0.75s])
   song.place(letters("abcdefgh"), at: 0)
   song.play(-1s)
   expect starts(song.release(3.2s)) == "a@0 b@1 c@2 d@3 e@4"
@@ -93,10 +93,9 @@ test "a bar that the playhead has left only loops if it jumps back" {
 }
 
 test "the same jump loops a bar that the song has paused at the end of" {
-  var song = delayed_scheduler()
+  var song = delayed_scheduler([0.75s])
   song.place(letters("abcdefgh"), at: 0)
-  song.play(-1s)
-  _ = song.release(0.5s)
+  song = under_way(0.5s, song)
   song.pause(:next_bar)
   _ = song.release(9s)
   loop_now(edit song, 0, beats(4))

@@ -1,18 +1,8 @@
 // A jump or a tempo command calls off the older ones of its kind that are still waiting.
+// Each song here gets under way with its playhead at beat 1 1/2.
 
-import downbeat { Pattern, Scheduler, SongMap, Tempo, beats }
-import ./helpers { heard, note }
-
-fn new_song() -> Scheduler<Text> {
-  Scheduler.new(SongMap.new(60, beats(4)), [0.1s, 0.75s], lookahead: 0.25s)
-}
-
-// Beat 0 is heard at 0s, and the playhead is at beat 1 1/2.
-fn under_way(take song: Scheduler<Text> = new_song()) -> Scheduler<Text> {
-  song.play(-1s)
-  _ = song.release(0.5s)
-  song
-}
+import downbeat { Pattern, Scheduler, Tempo, beats }
+import ./helpers { delayed_scheduler, heard, note, under_way }
 
 // A few ticks share each microsecond, so what_is_heard is just past the beat.
 fn hears(song: Scheduler<Text>, beat: Int, at: Duration, tempo: Tempo = 60) -> Bool {
@@ -23,7 +13,7 @@ fn hears(song: Scheduler<Text>, beat: Int, at: Duration, tempo: Tempo = 60) -> B
 }
 
 test "a jump during a pause calls off an older one, though it lands on that one's line" {
-  var song = under_way()
+  var song = under_way(0.5s)
   song.jump(beats(32), :next_bar)
   song.pause(:now)
   song.jump(0, :now)
@@ -35,7 +25,7 @@ test "a jump during a pause calls off an older one, though it lands on that one'
 }
 
 test "a tempo for the next beat calls off an older one for the next bar" {
-  var song = under_way()
+  var song = under_way(0.5s)
   song.set_tempo(90, :next_bar)
   song.set_tempo(120, :next_beat)
   if each(false, true) { _ = song.release(5s) }
@@ -43,7 +33,7 @@ test "a tempo for the next beat calls off an older one for the next bar" {
 }
 
 test "going back to the map calls off an older tempo" {
-  var song = under_way()
+  var song = under_way(0.5s)
   song.set_tempo(90, :next_bar)
   song.follow_map(:now)
   if each(false, true) { _ = song.release(5s) }
@@ -51,7 +41,7 @@ test "going back to the map calls off an older tempo" {
 }
 
 test "tempos that fall due in the order given all happen" {
-  var song = under_way()
+  var song = under_way(0.5s)
   song.set_tempo(120, :next_beat)
   song.set_tempo(30, :next_bar)
   if each(false, true) { _ = song.release(5s) }
@@ -60,7 +50,7 @@ test "tempos that fall due in the order given all happen" {
 }
 
 test "a jump doesn't call off a tempo" {
-  var song = under_way()
+  var song = under_way(0.5s)
   song.set_tempo(120, :next_bar)
   song.jump(beats(17), :next_beat)
   if each(false, true) { _ = song.release(6s) }
@@ -69,9 +59,9 @@ test "a jump doesn't call off a tempo" {
 }
 
 test "a jump to where the playhead is calls off an older one, and ends no note" {
-  var song = new_song()
+  var song = delayed_scheduler()
   song.place(Pattern.new(beats(8), [note("pad", 0, duration: 8)]), at: 0)
-  song = under_way(song)
+  song = under_way(0.5s, song)
   song.jump(beats(32), :next_bar)
   song.jump(song.position, :now)
   expect heard(song.release(10s)) == "-pad@8"
@@ -79,7 +69,7 @@ test "a jump to where the playhead is calls off an older one, and ends no note" 
 }
 
 test "a loop's turn calls off no jump" {
-  var song = under_way()
+  var song = under_way(0.5s)
   song.set_loop(0, beats(2))
   song.jump(beats(32), :next_bar)
   if each(false, true) { _ = song.release(3s) }

@@ -1,15 +1,12 @@
 // When a position is next played.
 
 import downbeat { Scheduler, SongMap, TooLongAgo, beats }
-import ./helpers { delayed_scheduler, letters, starts }
-
-const latest = 24h * 365 * 5000
+import ./helpers { ages, delayed_scheduler, letters, starts, under_way }
 
 test "a position in a loop is played on each lap, and the loop's end never is" {
   var song = delayed_scheduler()
   song.set_loop(0, beats(4))
-  song.play(-1s)
-  _ = song.release(3.5s)
+  song = under_way(3.5s, song)
   expect song.when_played(beats(1), from: 1s) == 1s
   expect song.when_played(beats(1), from: 1.5s) == 5s
   expect song.when_played(beats(1), from: 1_000_000_001.5s) == 1_000_000_005s
@@ -17,9 +14,7 @@ test "a position in a loop is played on each lap, and the loop's end never is" {
 }
 
 test "the time follows the waiting commands, and is the one that's later released" {
-  var song = delayed_scheduler()
-  song.play(-1s)
-  _ = song.release(0.5s)
+  var song = under_way(0.5s, delayed_scheduler([0.75s]))
   song.set_tempo(120, :next_beat)
   song.jump(beats(16), :next_bar)
   expect song.when_played(beats(17), from: 0s) == 3.5s
@@ -32,9 +27,7 @@ test "the time follows the waiting commands, and is the one that's later release
 }
 
 test "the position that it pauses on isn't played until it resumes" {
-  var song = delayed_scheduler()
-  song.play(-1s)
-  _ = song.release(0.5s)
+  var song = under_way(0.5s)
   song.pause(:next_bar)
   expect song.when_played(beats(4), from: 0s) is none
   _ = song.release(5s)
@@ -52,9 +45,7 @@ test "a tick counts from the microsecond that it's stamped with" {
 }
 
 test "a position isn't looked for before the ten-second limit" {
-  var song = delayed_scheduler()
-  song.play(-1s)
-  _ = song.release(30s)
+  var song = under_way(30s)
   _ = song.release(25s)
   expect song.when_played(beats(20), from: 20s) == 20s
   expect song.when_played(beats(20), from: 19_999_999us) fails TooLongAgo { earliest: 20s }
@@ -62,21 +53,21 @@ test "a position isn't looked for before the ten-second limit" {
 
 test "what's played beyond the clock's range is never played" {
   var song = delayed_scheduler()
-  song.play(latest - 2s)
-  if each(true, false) { _ = song.release(latest) }
-  expect song.when_played(beats(1), from: latest - 5s) == latest
-  expect song.when_played(beats(1) + 3, from: latest - 5s) is none
+  song.play(ages - 2s)
+  if each(true, false) { _ = song.release(ages) }
+  expect song.when_played(beats(1), from: ages - 5s) == ages
+  expect song.when_played(beats(1) + 3, from: ages - 5s) is none
 }
 
 test "the slowest tempo and the shortest loop don't overflow" {
   var slow = Scheduler<Text>.new(SongMap.new(0.1, beats(4)), [0s], 0s)
   slow.set_loop(0, beats(100_000_000_000))
-  slow.play(-latest)
-  expect slow.when_played(beats(99_999_999_999), from: -latest) is none
+  slow.play(-ages)
+  expect slow.when_played(beats(99_999_999_999), from: -ages) is none
   expect slow.when_played(0, from: 0s) is none
 
   var fast = Scheduler<Text>.new(SongMap.new(1_000_000, beats(4)), [0s], 0s)
   fast.set_loop(0, 1)
-  fast.play(-latest)
-  expect fast.when_played(0, from: latest) == latest
+  fast.play(-ages)
+  expect fast.when_played(0, from: ages) == ages
 }

@@ -1,5 +1,5 @@
 import downbeat { Pattern, Scheduler, SongMap, When, beats }
-import ./helpers { delayed_scheduler, heard, letters, note, plain_scheduler, starts }
+import ./helpers { ages, delayed_scheduler, heard, letters, note, plain_scheduler, starts }
 
 test "a new tempo begins where the released window ends" {
   var song = Scheduler<Text>.new(SongMap.new(60, beats(4)), [0s], lookahead: 2s)
@@ -51,7 +51,6 @@ test "a new map doesn't retime the past" {
 
 test "the most extreme tempos and clocks don't overflow" {
   (tempo, notes) = each((downbeat.Tempo(0.1), 1), (downbeat.Tempo(1_000_000), 100))
-  ages = 24h * 365 * 5000
   var song = Scheduler<Text>.new(SongMap.new(tempo, beats(4)), [0s, ages], lookahead: ages)
   song.launch(Pattern.new(beats(1_000_000_000), [note("a", 0)]), :now)
   song.play(-ages)
@@ -90,7 +89,7 @@ test "a waiting command follows a new map's bars, even to a line that's under th
 
 test "a new map puts a repeating pattern that hasn't begun in step with its line" {
   (when, expected) = each((When.next_bar, "b@0 c@1 a@2"), (When.next_beat, "a@0 b@1 c@2"))
-  var song = delayed_scheduler()
+  var song = delayed_scheduler([0.75s])
   song.jump(beats(4), :now)
   song.launch(letters("abc"), when)
   song.set_map(SongMap.new(60, beats(3)))
