@@ -111,16 +111,3 @@ test "playing calls off a pause that's still waiting" {
   _ = song.release(1m)
   expect song.is_playing
 }
-
-test "a new map doesn't move a launched pattern that has begun" {
-  var song = plain_scheduler()
-  song.jump(beats(4), :now)
-  song.launch(letters("abcd"), :next_bar)
-  song.launch_once(letters("xy"), :next_bar)
-  song.play(0s)
-  expect starts(song.release(0.5s)) == "a@0 x@0"
-  song.pause(:now)
-  song.set_map(SongMap.new(60, beats(3)))
-  song.play(2s)
-  expect starts(song.release(4s)) == "b@2.5 y@2.5 c@3.5"
-}

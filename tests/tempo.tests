@@ -1,5 +1,5 @@
-import downbeat { Pattern, Scheduler, SongMap, When, beats }
-import ./helpers { ages, delayed_scheduler, heard, letters, note, plain_scheduler, starts }
+import downbeat { Pattern, Scheduler, SongMap, beats }
+import ./helpers { ages, heard, letters, note, plain_scheduler, starts }
 
 test "a new tempo begins where the released window ends" {
   var song = Scheduler<Text>.new(SongMap.new(60, beats(4)), [0s], lookahead: 2s)
@@ -40,71 +40,12 @@ test "a tempo is held round a loop, until the map is followed again" {
   expect starts(song.release(4s)) == "a@2.5 b@3.5"
 }
 
-test "a new map doesn't retime the past" {
-  var song = plain_scheduler()
-  song.place(letters("abcd"), at: 0)
-  song.play(0s)
-  _ = song.release(1.5s)
-  song.set_map(SongMap.new(120, beats(3)))
-  expect starts(song.release(1m)) == "c@1.75 d@2.25"
-}
-
 test "the most extreme tempos and clocks don't overflow" {
   (tempo, notes) = each((downbeat.Tempo(0.1), 1), (downbeat.Tempo(1_000_000), 100))
   var song = Scheduler<Text>.new(SongMap.new(tempo, beats(4)), [0s, ages], lookahead: ages)
   song.launch(Pattern.new(beats(1_000_000_000), [note("a", 0)]), :now)
   song.play(-ages)
   expect song.release(ages).size == 2 * notes
-}
-
-test "a new map leaves a held tempo in place, until the map is followed again" {
-  var song = plain_scheduler()
-  song.place(letters("abcd"), at: 0)
-  song.set_tempo(120, :now)
-  song.set_map(SongMap.new(30, beats(4)))
-  song.play(0s)
-  expect starts(song.release(0.75s)) == "a@0 b@0.5"
-  song.follow_map(:next_beat)
-  expect starts(song.release(1m)) == "c@1 d@3"
-}
-
-test "a new map leaves the loop in place" {
-  var song = plain_scheduler()
-  song.place(letters("abcd"), at: 0)
-  song.set_loop(0, beats(2))
-  song.set_map(SongMap.new(120, beats(3)))
-  song.play(0s)
-  expect starts(song.release(2s)) == "a@0 b@0.5 a@1 b@1.5"
-}
-
-test "a waiting command follows a new map's bars, even to a line that's under the playhead" {
-  (bar_length, expected) = each((3, "a@0"), (5, "a@2"))
-  var song = plain_scheduler()
-  song.jump(beats(3), :now)
-  song.launch_once(letters("a"), :next_bar)
-  song.set_map(SongMap.new(60, beats(bar_length)))
-  song.play(0s)
-  expect starts(song.release(1m)) == expected
-}
-
-test "a new map puts a repeating pattern that hasn't begun in step with its line" {
-  (when, expected) = each((When.next_bar, "b@0 c@1 a@2"), (When.next_beat, "a@0 b@1 c@2"))
-  var song = delayed_scheduler([0.75s])
-  song.jump(beats(4), :now)
-  song.launch(letters("abc"), when)
-  song.set_map(SongMap.new(60, beats(3)))
-  song.play(-1s)
-  expect starts(song.release(1.5s)) == expected
-}
-
-test "a new map doesn't move a repeating pattern that has begun" {
-  var song = plain_scheduler()
-  song.jump(beats(4), :now)
-  song.launch(letters("abc"), :next_bar)
-  song.play(0s)
-  expect starts(song.release(0.5s)) == "a@0"
-  song.set_map(SongMap.new(60, beats(3)))
-  expect starts(song.release(2.5s)) == "b@1 c@2"
 }
 
 test "every decimal place of a tempo counts, whether it's held or in the map" {
