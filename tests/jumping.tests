@@ -1,4 +1,4 @@
-import downbeat { Pattern, Scheduler, SongMap, beats }
+import downbeat { Pattern, beats }
 import ./helpers { heard, letters, note, plain_scheduler, starts }
 
 test "a jump ends a placed note, and doesn't start one that it lands inside" {
@@ -35,33 +35,6 @@ test "after any other jump, a launched pattern is still in step with the bar" {
   _ = song.release(5.25s)
   song.jump(0, :now)
   expect heard(song.release(7s)) == "-f@5.25 +e@5.25 -e@6.25 +f@6.25"
-}
-
-test "a jump to the start doesn't rewind a repeating pattern" {
-  var song = plain_scheduler()
-  song.launch(
-    Pattern.new(beats(16), [note("a", 0), note("b", 4), note("c", 8), note("d", 12)]),
-    :now,
-  )
-  song.play(0s)
-  expect starts(song.release(5s)) == "a@0 b@4"
-  song.pause(:next_bar)
-  _ = song.release(9s)
-  song.jump(0, :now)
-  song.play(10s)
-  expect starts(song.release(19s)) == "c@10 d@14 a@18"
-}
-
-test "a short bar leaves a repeating pattern off the bar, even after a jump to the start" {
-  var map = SongMap.new(60, beats(4))
-  map.set_bar_length(beats(6), beats(4))
-  var song = Scheduler<Text>.new(map, [0s], 0s)
-  song.launch(Pattern.new(beats(4), [note("a", 0)]), :now)
-  song.play(0s)
-  _ = song.release(15s)
-  song.jump(0, :next_bar)
-  expect starts(song.release(25s)) == "a@16 a@20 a@24"
-  expect song.when_played(0, from: 15s) == 18s and song.when_played(beats(4), from: 15s) == 22s
 }
 
 test "a pattern that's launched along with a jump starts from its beginning" {

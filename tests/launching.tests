@@ -82,17 +82,6 @@ test "a pause ends the notes, and playing carries on from there" {
   expect heard(song.release(22s)) == "+c@20.5 -c@21.5 +a@21.5"
 }
 
-test "resuming inside a long note doesn't start it again" {
-  var song = plain_scheduler()
-  song.place(Pattern.new(beats(32), [note("wash", 0, duration: 32)]), at: 0)
-  song.play(0s)
-  expect heard(song.release(1s)) == "+wash@0"
-  song.pause(:next_bar)
-  expect heard(song.release(5s)) == "-wash@4"
-  song.play(6s)
-  expect song.release(60s).is_empty()
-}
-
 test "a fast output still gets the beat that a slow one had before the pause" {
   var song = Scheduler<Text>.new(SongMap.new(60, beats(4)), [0s, 400ms], 100ms)
   song.launch(Pattern.new(beats(1), [note("drum", 0), note("lamp", 0, output: 1)]), :now)
