@@ -71,10 +71,13 @@ fn main() {
 END
 }
 
-readme_example 1 | release "start kick: send at 240ms" "start flash: send at 600ms"
+# The first example has to print just what README.md shows.
+readme_example 1 | release
+awk '/^```/ { inside = /text/; next } inside' "$package/README.md" | diff - "$scratch/printed"
+
 readme_example 2 | release "beat 1 comes again at 5s"
-readme_example 3 | release "the lights take 700ms" "end: send at 800ms" "there's no output 2"
-readme_example 4 | release "bar 1, beat 3" "beat 1 comes in 1.01s" "-20ms from beat 0"
+readme_example 3 | release "bar 1, beat 3" "beat 1 comes in 1.01s" "-20ms from beat 0"
+release "the lights take 700ms" "end: send at 800ms" "there's no output 2" < "$package/demo/calibrate.stet"
 release "end drone" < "$package/demo/main.stet"
 release "hit: 20ms late for beat 1" < "$package/demo/follow.stet"
 
