@@ -1,4 +1,8 @@
-// Checks the rules in NOTES.md from the caller's side, in sessions where anything can happen.
+// Checks the rules in NOTES.md from the caller's side, in sessions where anything can happen. Each
+// test says which it's for.
+//
+// model.tests checks the rest of rule 1, and compares every time for rules 4, 7 and 10. Rule 7 also
+// has the long shows in jumping.tests and looping.tests, whose names end in "don't drift".
 
 import downbeat {
   Beats, Event, Heard, Line, Message, NoSuchOutput, PartId, Pattern, Scheduler, SongMap, Tempo,
@@ -8,6 +12,7 @@ import random
 import ./helpers { plain_scheduler }
 import ./session as sessions { Chart, Driver, Riff, Session, Step }
 
+// Rule 2, for messages.
 test "extra calls change nothing about what's released" (seed: u64) {
   session = Session.new(seed, is_on_grid: false)
   var sparse = Driver.new(session), busy = Driver.new(session), rng = random.new(seed)
@@ -24,6 +29,7 @@ test "extra calls change nothing about what's released" (seed: u64) {
   }
 }
 
+// Rule 3.
 test "every start is followed by exactly one ending" (seed: u64) {
   session = Session.new(seed, is_on_grid: false)
   var driver = Driver.new(session), sounding = Map<Int, Message<Int>>(), started = Set<Int>()
@@ -47,6 +53,7 @@ test "every start is followed by exactly one ending" (seed: u64) {
   expect driver.song.is_idle()
 }
 
+// Rules 5 and 6.
 test "messages come in order, in their own window, and early by their output's delay" (seed: u64) {
   session = Session.new(seed, is_on_grid: false)
   var driver = Driver.new(session), released_until = -1h, last_sent = -1h
@@ -72,6 +79,7 @@ test "messages come in order, in their own window, and early by their output's d
   }
 }
 
+// Rule 12.
 test "notes that are written to touch never overlap, in any fraction of a beat" (seed: u64) {
   var rng = random.new(seed), events = List<Event<Int>>(), units = 0
   per = [256, 1000, 1024, 1 + rng.below(100_000)][rng.below(4)]
@@ -123,6 +131,7 @@ fn expect_clicks_on_their_lines(take session: Session, bar: Beats) {
   for start in starts { expect lines.has((start.value, start.heard_at)) }
 }
 
+// Rule 8, for repeating patterns.
 test "a click that's launched for the beat or the bar only sounds with the song's own" (seed: u64) {
   bar = beats(each(3, 4))
   session = Session.new(seed, is_on_grid: each(true, false))
@@ -135,6 +144,7 @@ test "a click that's launched for the beat or the bar only sounds with the song'
   expect_clicks_on_their_lines(Session { ..session, steps }, bar)
 }
 
+// Rule 8, for patterns that are launched once.
 test "a click that's launched once is on its line, however a paused song is moved" (seed: u64) {
   bar = beats(each(3, 4))
   session = Session.new(seed, is_on_grid: each(true, false))
@@ -154,6 +164,7 @@ test "a click that's launched once is on its line, however a paused song is move
   expect_clicks_on_their_lines(Session { ..session, steps }, bar)
 }
 
+// Rule 1, for patterns that may be made to wait.
 test "a pattern that's launched once, and isn't stopped, gives each event once" (seed: u64) {
   session = Session.new(seed, is_on_grid: each(true, false))
   var steps = session.steps.filter(step => step is not :stop(_, _))
@@ -174,6 +185,7 @@ test "a pattern that's launched once, and isn't stopped, gives each event once" 
   }
 }
 
+// Rule 8, for its exception in a loop.
 test "a command misses its line only at the turn of a loop that has none" {
   half_beat = beats(1, 2)
   start = half_beat * each(0..8)
@@ -193,6 +205,7 @@ test "a command misses its line only at the turn of a loop that has none" {
   expect song.position % spacing == 0 or (song.position == start and not has_line)
 }
 
+// Rule 9.
 test "no jump or tempo command takes effect after a newer one of its kind" (seed: u64) {
   session = Session.new(seed, is_on_grid: each(true, false))
 
@@ -223,6 +236,7 @@ test "no jump or tempo command takes effect after a newer one of its kind" (seed
   }
 }
 
+// Rule 10.
 test "an event is released with the time that was foretold, and is heard then" (seed: u64) {
   session = Session.new(seed, is_on_grid: each(true, false))
   var driver = Driver.new(session), rng = random.new(seed)
@@ -251,6 +265,7 @@ fn answers(song: Scheduler<Int>, time: Duration) -> (Heard, Duration?, Line?) {
   (song.what_is_heard(time), song.when_played(beats(3), time), song.nearest_line(time, beats(1, 2)))
 }
 
+// Rule 2, for answers.
 test "no release changes an answer, except by the ten-second limit" (seed: u64) {
   session = Session.new(seed, is_on_grid: each(true, false))
   var driver = Driver.new(session), rng = random.new(seed), latest = 0s
@@ -270,6 +285,7 @@ test "no release changes an answer, except by the ten-second limit" (seed: u64) 
   }
 }
 
+// Rule 4.
 test "what's heard before the playhead's time never changes" (seed: u64) {
   session = Session.new(seed, is_on_grid: each(true, false))
   var driver = Driver.new(session), told = Map<Duration, Heard>(), latest = 0s
@@ -292,6 +308,7 @@ fn as_heard(messages: [Message<Int>], until: Duration) -> List<Message<Int>> {
     .sorted_by(message => message.occurrence)
 }
 
+// Rule 11, for a delay that changes.
 test "new delays change nothing that's heard, and no other output's messages" (seed: u64) {
   session = Session.new(seed, is_on_grid: each(true, false))
   var steady = Driver.new(session), rng = random.new(seed)
@@ -314,6 +331,7 @@ test "new delays change nothing that's heard, and no other output's messages" (s
   expect as_heard(released, until: steady.now) == as_heard(expected, until: steady.now)
 }
 
+// Rule 11, for one that doesn't.
 test "a delay that's refused, the same or changed straight back changes nothing" (seed: u64) {
   session = Session.new(seed, is_on_grid: each(true, false))
   var steady = Driver.new(session), nudged = Driver.new(session), rng = random.new(seed)
@@ -330,6 +348,7 @@ test "a delay that's refused, the same or changed straight back changes nothing"
   }
 }
 
+// This is for README.md's limit on a new delay, which isn't a numbered rule.
 test "no delay that's asked for holds a pause up by more than five seconds" (seed: u64) {
   session = Session.new(seed, is_on_grid: each(true, false))
   lead = session.lookahead + (session.delays.max() else 0s) + 5s
