@@ -6,9 +6,9 @@ import ./src/errors
 import ./src/grid
 import ./src/outbox
 import ./src/pattern as patterns
-import ./src/span
 import ./src/scheduler
 import ./src/song_map
+import ./src/span
 import ./src/units
 
 pub type Beats = units.Beats

@@ -19,8 +19,8 @@ import ./outbox {
 import ./part { Part }
 import ./pattern { Pattern }
 import ./queue { Queue }
-import ./span as spans { Heard, Line, Span, Target, end_of_clock }
 import ./song_map { SongMap, Timetable, time_between, times_add }
+import ./span as spans { Heard, Line, Span, Target, end_of_clock }
 import ./stretch { Stretch }
 import ./units {
   Beats, ClockTime, Delay, FineTime, Length, Position, Tempo, end_of_timeline, nearest_microsecond,
