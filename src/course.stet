@@ -47,11 +47,10 @@ internal inline fn next_interruption<Value>(
 ) -> Beats {
   var next: Beats = end_of_timeline
   if loop_region is some(region) and position < region.end { next = region.end }
-  for cue in cues {
-    next = min(next, grid.line_after(cue.when.step(), map, position))
-  }
 
-  next
+  // A bar line is also a beat, so the first line is one that the shortest step gives.
+  shortest = cues.min_by(cue => cue.when.step()) else return next
+  min(next, grid.line_after(shortest.when.step(), map, position))
 }
 
 // Takes the next thing that happens where the playhead stands. Obey it and ask again, until there's
